@@ -1,0 +1,168 @@
+// Reads a plan from its text. README.md describes the format.
+import unicode
+import ./fraction { Fraction }
+import ./plan { Band, Plan, ReleaseTable, Season }
+import ./water { Units, max_units }
+
+// `line` is none if the mistake is in the plan as a whole.
+pub data Mistake { line: Int?, message: Text }
+
+// What has been read so far. Each part keeps its line's number, for the checks at the end.
+data Draft {
+  capacity: Units? = none,
+  shortage_limit: Fraction? = none,
+  seasons: List<SeasonDraft> = [],
+  tables: List<TableDraft> = [],
+  section: Section = :top,
+}
+
+type Section = top | season | table
+data SeasonDraft { line: Int, name: Text, inflows: List<Units> = [], irrigation: Units? = none }
+data TableDraft { line: Int, name: Text, rows: List<Row> = [] }
+data Row { line: Int, band: Band }
+
+pub fn parse(text: Str) -> Plan {
+  var draft = Draft {}
+  for index, line in text.trim_prefix("\u{feff}").lines() {
+    (content, _) = line.cut('#')
+    draft.read_line(index + 1, content.words().list())
+  }
+
+  draft.finish()
+}
+
+fn mistake(line: Int?, message: Str) -> Mistake { Mistake { line, message } }
+
+fn Draft.read_line(edit self, line: Int, words: [Str]) {
+  match words {
+    [] => {}
+    ["capacity", amount] => {
+      if @capacity is not none { fail mistake(line, "the capacity is given twice") }
+      @capacity = parse_units(line, amount)
+    }
+    ["shortage", "limit", chance] => {
+      if @shortage_limit is not none { fail mistake(line, "the shortage limit is given twice") }
+      @shortage_limit = fraction.parse_chance(chance)
+        else fail mistake(line, "'{chance}' isn't a chance from 0% to 100%, such as 2.5% or 1/20")
+    }
+    ["season", _, ..] => {
+      name = parse_name(line, words[1..], @seasons.map(season => season.name))
+      @seasons.push(SeasonDraft { line, name })
+      @section = :season
+    }
+    ["inflows", _, ..] => {
+      edit season = @open_season(line)
+      for word in words[1..] { season.inflows.push(parse_units(line, word)) }
+    }
+    ["irrigation", amount] => {
+      edit season = @open_season(line)
+      if season.irrigation is not none { fail mistake(line, "the irrigation is given twice") }
+      season.irrigation = parse_units(line, amount)
+    }
+    ["table", _, ..] => {
+      name = parse_name(line, words[1..], @tables.map(table => table.name))
+      @tables.push(TableDraft { line, name })
+      @section = :table
+    }
+    ["level" | "levels", range, "release", _, ..] => {
+      if @section != :table { fail mistake(line, "this belongs under a 'table' line") }
+      @tables[@tables.size - 1].rows.push(Row { line, band: parse_band(line, range, words[3..]) })
+    }
+    else => fail mistake(line, "expected {expected_form(words[0])}")
+  }
+}
+
+table expected_form(first_word: Str) -> Str {
+  "capacity"          => "'capacity UNITS'"
+  "shortage"          => "'shortage limit CHANCE'"
+  "season"            => "'season NAME'"
+  "inflows"           => "'inflows UNITS ...'"
+  "irrigation"        => "'irrigation UNITS'"
+  "table"             => "'table NAME'"
+  "level" or "levels" => "'levels LOW-HIGH release UNITS ...'"
+  else                => "capacity, shortage limit, season, inflows, irrigation, table or levels"
+}
+
+fn Draft.open_season(edit self, line: Int) -> edit SeasonDraft fails Mistake {
+  if @section != :season { fail mistake(line, "this belongs under a 'season' line") }
+  @seasons[@seasons.size - 1]
+}
+
+fn parse_units(line: Int, word: Str) -> Units {
+  if word.to_u64() is some(number) and Units.of(number) is some(units) { return units }
+  fail mistake(line, "'{word}' isn't a whole number from 0 to {max_units}")
+}
+
+fn parse_name(line: Int, words: [Str], taken: [Text]) -> Text {
+  name = words.join(" ")
+  if name.chars.any(char => char.is_unsafe_to_print()) {
+    fail mistake(line, "the name has a character that can't be printed")
+  }
+
+  if taken.any(other => unicode.name_key(other) == unicode.name_key(name)) {
+    fail mistake(line, "the name '{name}' is used twice")
+  }
+
+  name
+}
+
+fn parse_band(line: Int, range: Str, amounts: [Str]) -> Band {
+  (first, rest) = range.cut('-')
+  last = rest else first
+  if first.is_empty() or last.is_empty() {
+    fail mistake(line, "'{range}' isn't a level or a range of levels, such as 4 or 0-3")
+  }
+
+  low = parse_units(line, first)
+  high = parse_units(line, last)
+  if low > high { fail mistake(line, "the levels {range} run backward") }
+  Band { low, high, releases: amounts.map(word => parse_units(line, word)) }
+}
+
+fn Draft.finish(self) -> Plan {
+  capacity = @capacity else fail mistake(none, "the plan has no 'capacity' line")
+  shortage_limit = @shortage_limit else fail mistake(none, "the plan has no 'shortage limit' line")
+  if @seasons.is_empty() { fail mistake(none, "the plan has no season") }
+  if @tables.is_empty() { fail mistake(none, "the plan has no table") }
+
+  seasons = @seasons.map(season => season.finish())
+  tables = @tables.map(table => table.finish(capacity, seasons.size))
+  Plan { capacity, shortage_limit, seasons, tables }
+}
+
+fn SeasonDraft.finish(self) -> Season {
+  if @inflows.is_empty() { fail mistake(@line, "this season has no 'inflows' line") }
+  irrigation = @irrigation else fail mistake(@line, "this season has no 'irrigation' line")
+  Season { name: @name, inflows: @inflows, irrigation }
+}
+
+fn TableDraft.finish(self, capacity: Units, season_count: Size) -> ReleaseTable {
+  var bands = List<Band>(), next_level = 0
+  for row in @rows.sorted_by(row => row.band.low) {
+    band = row.band
+    if band.high > capacity {
+      fail mistake(row.line, "level {band.high} is above the capacity of {capacity}")
+    }
+
+    if band.low < next_level { fail mistake(row.line, "level {band.low} is in two rows") }
+    if band.low > next_level { break }
+    bands.push(Band { ..band, releases: row.release_by_season(season_count) })
+    next_level = band.high + 1
+  }
+
+  if next_level <= capacity {
+    fail mistake(@line, "this table has no row for level {next_level}")
+  }
+
+  ReleaseTable { name: @name, bands }
+}
+
+fn Row.release_by_season(self, season_count: Size) -> List<Units> {
+  releases = @band.releases
+  if releases.size == season_count { return releases }
+  if releases.size == 1 { return List.filled(season_count, releases[0]) }
+  fail mistake(
+    @line,
+    "expected one release for each season ({season_count}) or one for all, not {releases.size}",
+  )
+}

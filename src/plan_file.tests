@@ -1,0 +1,117 @@
+const sample = """
+  capacity 4  # in thousands of cubic meters
+  shortage limit 10%
+
+  season Early monsoon
+    inflows 3 5
+    inflows 5
+    irrigation 0
+  season हिउँद
+    irrigation 1
+    inflows 0 1
+
+  table Careful
+    levels 2-4 release 3 1
+    level 0 release 0
+    level 1 release 2
+  """
+
+test "a plan is read in full" {
+  expect parse(sample) == Plan {
+    capacity: 4,
+    shortage_limit: Fraction(10, 100),
+    seasons: [
+      Season { name: "Early monsoon", inflows: [3, 5, 5], irrigation: 0 },
+      Season { name: "हिउँद", inflows: [0, 1], irrigation: 1 },
+    ],
+    tables: [
+      ReleaseTable {
+        name: "Careful",
+        bands: [
+          Band { low: 0, high: 0, releases: [0, 0] },
+          Band { low: 1, high: 1, releases: [2, 2] },
+          Band { low: 2, high: 4, releases: [3, 1] },
+        ],
+      },
+    ],
+  }
+}
+
+test "a file from Windows reads the same" {
+  expect parse("\u{feff}" + sample.replace("\n", "\r\n")) == parse(sample)
+}
+
+test "a name may have the joiners that Nepali is written with" {
+  expect parse(sample.replace("Careful", "गर्\u{200d}यो")).tables[0].name == "गर्\u{200d}यो"
+}
+
+// What's wrong with the sample after one edit.
+fn complaint(from: Str, to: Str) -> Text {
+  _ = parse(sample.replace(from, to)) catch e { return "{e.line else 0}: {e.message}" }
+  "accepted"
+}
+
+test "a line that can't be read is refused" {
+  expect complaint("capacity 4", "capacity 4 units") == "1: expected 'capacity UNITS'"
+  expect complaint("inflows 0 1", "inflows") == "10: expected 'inflows UNITS ...'"
+  expect complaint("table", "tabel")
+    == "12: expected capacity, shortage limit, season, inflows, irrigation, table or levels"
+  expect complaint("10%", "0.1") == "2: '0.1' isn't a chance from 0% to 100%, such as 2.5% or 1/20"
+  expect complaint("2-4", "4-2") == "13: the levels 4-2 run backward"
+  expect complaint("2-4", "2-") == "13: '2-' isn't a level or a range of levels, such as 4 or 0-3"
+  expect complaint("Careful", "a\u{1b}b") == "12: the name has a character that can't be printed"
+}
+
+test "an amount is a whole number that isn't negative" {
+  word = each("-1", "1.5", "1,200", "x", "1000000000000000001", "99999999999999999999999")
+  expect complaint("3 5", word) == "5: '{word}' isn't a whole number from 0 to 1000000000000000000"
+}
+
+test "nothing may be missing" {
+  expect complaint("capacity 4", "") == "0: the plan has no 'capacity' line"
+  expect complaint("shortage", "#") == "0: the plan has no 'shortage limit' line"
+  expect complaint("inflows 0 1", "") == "8: this season has no 'inflows' line"
+  expect complaint("irrigation 1", "") == "8: this season has no 'irrigation' line"
+  expect complaint(sample, "capacity 1\nshortage limit 1%") == "0: the plan has no season"
+  expect complaint(sample, "capacity 1\nshortage limit 1%\nseason a") == "0: the plan has no table"
+}
+
+test "nothing may be given twice, or out of its place" {
+  expect complaint("inflows 5", "capacity 4") == "6: the capacity is given twice"
+  expect complaint("inflows 5", "shortage limit 5%") == "6: the shortage limit is given twice"
+  expect complaint("inflows 5", "irrigation 2") == "7: the irrigation is given twice"
+  expect complaint("हिउँद", "early  Monsoon") == "8: the name 'early Monsoon' is used twice"
+  expect complaint("level 1 release 2", "table Careful") == "15: the name 'Careful' is used twice"
+  expect complaint("level 0 release 0", "inflows 1") == "14: this belongs under a 'season' line"
+  expect complaint("table Careful", "") == "13: this belongs under a 'table' line"
+}
+
+test "a table covers each level and season exactly once" {
+  expect complaint("level 1 release 2", "") == "12: this table has no row for level 1"
+  expect complaint("2-4", "2-3") == "12: this table has no row for level 4"
+  expect complaint("2-4", "2-5") == "13: level 5 is above the capacity of 4"
+  expect complaint("level 1", "levels 1-2") == "13: level 2 is in two rows"
+  expect complaint("release 3 1", "release 3 1 1")
+    == "13: expected one release for each season (2) or one for all, not 3"
+}
+
+test "a row above the capacity is refused even after a gap" {
+  expect complaint("level 1 release 2", "level 1 release 2\nlevel 9 release 2")
+    == "16: level 9 is above the capacity of 4"
+}
+
+test "a damaged plan is refused, or has a release for every level and season" (
+  position: u16,
+  new_byte: u8?,
+) {
+  var bytes = copy sample.bytes
+  index = Int(position) % bytes.size
+  if new_byte is some(byte) { bytes[index] = byte } else { bytes.truncate(index) }
+  plan = parse(bytes.utf8_lossy()) catch _ { return }
+  for table in plan.tables {
+    expect table.bands.all(band => band.releases.size == plan.seasons.size)
+    for level in 0..=plan.capacity {
+      expect table.bands.count(band => band.low <= level <= band.high) == 1
+    }
+  }
+}
