@@ -1,0 +1,123 @@
+// The reservoir under one table, as a Markov chain on its level.
+//
+// Chances are kept as whole *weights*, one for each level. A level's chance is its weight over the
+// total of the weights, so a season takes only additions.
+import big { Nat }
+import ./fraction
+import ./plan { Plan, ReleaseTable }
+import ./water { Demand, Flow, Units }
+
+// One season under one table. `releases` has the turbine's release for each starting level.
+pub data Stage { capacity: Units, irrigation: Units, inflows: List<Units>, releases: List<Units> }
+  where releases.size == capacity + 1, inflows.size > 0
+
+pub data Chain { capacity: Units, stages: List<Stage> }
+  where stages.size > 0, stages.all(stage => stage.capacity == capacity)
+
+pub fn Chain.new(plan: Plan, table: ReleaseTable) -> Chain {
+  var stages = List<Stage>()
+  for index, season in plan.seasons {
+    stages.push(Stage {
+      capacity: plan.capacity,
+      irrigation: season.irrigation,
+      inflows: season.inflows,
+      releases: List.filled_by(plan.capacity + 1, level => table.release(index, level)),
+    })
+  }
+
+  Chain { capacity: plan.capacity, stages }
+}
+
+pub fn Stage.demand(self, level: Int) -> Demand {
+  require 0 <= level <= @capacity
+
+  Demand { irrigation: @irrigation, turbine: @releases[level] }
+}
+
+// Every transition in the program comes from here.
+pub fn Stage.flow(self, level: Int, inflow: Units) -> Flow {
+  require 0 <= level <= @capacity
+
+  // No water appears or vanishes, and the turbine gets none while the fields are short.
+  claim level + inflow == result.irrigation + result.turbine + result.spill + result.end_level
+  claim result.end_level <= @capacity
+  claim if result.turbine > 0 { result.irrigation == @irrigation }
+
+  water.share(@capacity, level, inflow, @demand(level))
+}
+
+// The weights at the end of this season, given those at its start.
+pub fn Stage.advance(self, weights: [Nat]) -> List<Nat> {
+  require weights.size == @capacity + 1
+
+  // No chance is lost or made up: each weight is counted once for each inflow.
+  claim result.size == weights.size
+  claim total(result) == total(weights) * @inflows.size
+
+  // Each weight goes to the levels that the inflows lead to.
+  claim every end in 0..=@capacity { result[end].value() == @arriving(weights, weights.size, end) }
+
+  var next = List.filled(weights.size, Nat.zero())
+  for level, weight in weights {
+    invariant next.size == weights.size
+    invariant total(next) == total(weights[..level]) * @inflows.size
+    invariant every end in 0..=@capacity { next[end].value() == @arriving(weights, level, end) }
+
+    if weight.is_zero() { continue }
+    for done, inflow in @inflows {
+      invariant next.size == weights.size
+      invariant total(next) == total(weights[..level]) * @inflows.size + weight.value() * done
+      invariant every end in 0..=@capacity {
+        next[end].value()
+          == @arriving(weights, level, end) + weight.value() * @ways(level, @inflows[..done], end)
+      }
+
+      end_level = @flow(level, inflow).end_level
+      next[end_level] = next[end_level].add(weight)
+    }
+  }
+
+  next
+}
+
+pub spec fn total(weights: [Nat]) -> Int { weights.sum(weight => weight.value()) }
+
+// How many of these inflows take the reservoir from `level` to `end`.
+spec fn Stage.ways(self, level: Int, inflows: [Units], end: Int) -> Int {
+  require 0 <= level <= @capacity
+
+  inflows.count(inflow => {
+    min(max(level + inflow - @irrigation - @releases[level], 0), @capacity) == end
+  })
+}
+
+// The weight that arrives at `end` from the first `level_count` levels.
+pub spec fn Stage.arriving(self, weights: [Nat], level_count: Int, end: Int) -> Int {
+  require 0 <= level_count <= weights.size, weights.size == @capacity + 1
+
+  if level_count == 0 { return 0 }
+  level = level_count - 1
+  @arriving(weights, level, end) + weights[level].value() * @ways(level, @inflows, end)
+}
+
+// The weights after a whole year, given those at the start of its first season.
+pub fn Chain.advance(self, weights: [Nat]) -> List<Nat> {
+  require weights.size == @capacity + 1
+  claim result.size == weights.size
+
+  var current = copy weights
+  for stage in @stages { current = stage.advance(current) }
+  current
+}
+
+// How many ways a year's inflows can fall, which is what a year multiplies the total weight by.
+pub fn Chain.year_count(self) -> Nat {
+  var count = fraction.nat(1)
+  for stage in @stages { count = count.mul(fraction.nat(stage.inflows.size)) }
+  count
+}
+
+// In how many of those ways a year that starts at `level` ends at each level.
+pub fn Chain.year_from(self, level: Int) -> List<Nat> {
+  @advance(List.filled_by(@capacity + 1, each_level => fraction.nat(Int(each_level == level))))
+}
