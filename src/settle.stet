@@ -1,0 +1,43 @@
+// Solves for the settled weights of the levels in one pattern.
+import big { Integer, Nat }
+import ./chain { Chain }
+import ./linear
+import ./patterns { Pattern }
+
+// Returns a weight for each level at the start of the year.
+pub fn weights(chain: Chain, pattern: Pattern) -> List<Nat> {
+  claim is_settled(chain, pattern, result)
+
+  solution = linear.solve(balance_equations(chain, pattern.levels))
+  var found = List.filled(chain.capacity + 1, Nat.zero())
+  for index, weight in solution.numerators + [solution.denominator] {
+    found[pattern.levels[index]] = weight.magnitude
+  }
+
+  if not is_settled(chain, pattern, found) { panic("the solver's answer isn't settled") }
+  found
+}
+
+// Whether just the pattern's levels have weight, and a year leaves their chances exactly as they
+// were. A pattern has only one such set of chances, so nothing else about the solver is trusted.
+pub fn is_settled(chain: Chain, pattern: Pattern, candidate: [Nat]) -> Bool {
+  if candidate.size != chain.capacity + 1 { return false }
+  year_count = chain.year_count()
+  List.filled_by(candidate.size, level => level).filter(level => not candidate[level].is_zero())
+      == pattern.levels
+    and chain.advance(candidate) == candidate.map(weight => weight.mul(year_count))
+}
+
+// Says of each level but the last that a year takes as much weight from it as it brings. The last
+// level's weight is fixed at 1. Every level leads to that one, so no principal minor is 0.
+fn balance_equations(chain: Chain, levels: [Int]) -> List<List<Integer>> {
+  year_count = chain.year_count().to_integer()
+  years = levels.map(level => chain.year_from(level))
+  last = levels.size - 1
+  List.filled_by(last, row => {
+    var equation = years.map(year => year[levels[row]].to_integer().neg())
+    equation[row] = equation[row].add(year_count)
+    equation[last] = equation[last].neg()
+    equation
+  })
+}
