@@ -40,6 +40,12 @@ pub fn Fraction.add(self, other: Fraction) -> Fraction {
   }
 }
 
+pub fn sum(terms: [Fraction]) -> Fraction {
+  var total = Fraction(0, 1)
+  for term in terms { total = total.add(term) }
+  total
+}
+
 // In lowest terms, as "3/8", or as "3" if it's whole.
 pub fn Fraction.exact_text(self) -> Text {
   common = @numerator.gcd(@denominator)

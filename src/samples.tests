@@ -34,7 +34,9 @@ pub fn SmallPlan.plan(self) -> Plan {
 
 pub fn first_chain(plan: Plan) -> Chain { Chain(plan, plan.tables[0]) }
 
-// The chain of a plan's first table, where a semicolon ends a line and the limit is left out.
-pub fn chain_of(text: Str) -> Chain {
-  first_chain(plan_file.parse("shortage limit 5%\n" + text.replace(";", "\n")))
+// Reads a plan in which a semicolon ends a line, and gives it a shortage limit of 25%.
+pub fn plan_of(text: Str) -> Plan {
+  plan_file.parse("shortage limit 25%\n" + text.replace(";", "\n"))
 }
+
+pub fn chain_of(text: Str) -> Chain { first_chain(plan_of(text)) }

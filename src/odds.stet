@@ -1,0 +1,129 @@
+// The long-run odds of one table, season by season.
+import big { Integer, Nat }
+import ./chain { Chain, Stage, total }
+import ./fraction { Fraction, nat }
+import ./patterns { Pattern }
+import ./plan { Plan, ReleaseTable }
+import ./settle
+import ./water { Units }
+
+// A table has one outlook for each pattern that it can settle into.
+pub data TableOdds { name: Text, outlooks: List<Outlook> } where outlooks.size > 0
+pub data Outlook { pattern: Pattern, seasons: List<SeasonOdds> } where seasons.size > 0
+
+pub data SeasonOdds {
+  start_chances: List<Fraction>,  // for each level
+  shortage: Fraction,
+  fields_short: Fraction,
+  empty: Fraction,
+  spill: Fraction,
+  mean_turbine: Fraction,
+  mean_spill: Fraction,
+}
+
+pub fn assess(plan: Plan, table: ReleaseTable) -> TableOdds {
+  chain = Chain(plan, table)
+  outlooks = patterns.find(chain).map(pattern => outlook(chain, pattern))
+  TableOdds { name: table.name, outlooks }
+}
+
+fn outlook(chain: Chain, pattern: Pattern) -> Outlook {
+  var weights = settle.weights(chain, pattern), seasons = List<SeasonOdds>()
+  for stage in chain.stages {
+    seasons.push(season_odds(stage, weights))
+    weights = stage.advance(weights)
+  }
+
+  Outlook { pattern, seasons }
+}
+
+fn season_odds(stage: Stage, weights: [Nat]) -> SeasonOdds {
+  whole = sum(weights)
+  SeasonOdds {
+    start_chances: weights.map(weight => Fraction { numerator: weight, denominator: whole }),
+    shortage: mean(stage, weights, :shortage),
+    fields_short: mean(stage, weights, :fields_short),
+    empty: mean(stage, weights, :empty),
+    spill: mean(stage, weights, :spill),
+    mean_turbine: mean(stage, weights, :turbine_units),
+    mean_spill: mean(stage, weights, :spilled_units),
+  }
+}
+
+// Something that can be read off one season. An event reads 1 or 0, so its mean is its chance.
+type Measure = shortage | fields_short | empty | spill | turbine_units | spilled_units
+
+fn reading(stage: Stage, level: Int, inflow: Units, measure: Measure) -> Int {
+  require 0 <= level <= stage.capacity
+  claim result == expected_reading(stage, level, inflow, measure) and result >= 0
+
+  demand = stage.demand(level)
+  flow = stage.flow(level, inflow)
+  match measure {
+    :shortage => Int(flow.irrigation < demand.irrigation or flow.turbine < demand.turbine)
+    :fields_short => Int(flow.irrigation < demand.irrigation)
+    :empty => Int(flow.end_level == 0)
+    :spill => Int(flow.spill > 0)
+    :turbine_units => flow.turbine
+    :spilled_units => flow.spill
+  }
+}
+
+// The same, in terms of the plan's numbers alone.
+spec fn expected_reading(stage: Stage, level: Int, inflow: Int, measure: Measure) -> Int {
+  require 0 <= level <= stage.capacity
+
+  after_fields = level + inflow - stage.irrigation
+  after_turbine = after_fields - stage.releases[level]
+  match measure {
+    :shortage => Int(after_turbine < 0)
+    :fields_short => Int(after_fields < 0)
+    :empty => Int(after_turbine <= 0 or stage.capacity == 0)
+    :spill => Int(after_turbine > stage.capacity)
+    :turbine_units => min(max(after_fields, 0), stage.releases[level])
+    :spilled_units => max(after_turbine - stage.capacity, 0)
+  }
+}
+
+// The mean reading over the season's inflows, when its starting levels have these weights.
+fn mean(stage: Stage, weights: [Nat], measure: Measure) -> Fraction {
+  require weights.size == stage.capacity + 1
+  claim result.numerator.value() == weighted_readings(stage, weights, weights.size, measure)
+  claim result.denominator.value() == total(weights) * stage.inflows.size
+
+  var numerator = Nat.zero()
+  for level, weight in weights {
+    invariant numerator.value() == weighted_readings(stage, weights, level, measure)
+
+    readings = stage.inflows.sum(inflow => i128(reading(stage, level, inflow, measure)))
+    numerator = numerator.add(weight.mul(Integer.from_i128(readings).magnitude))
+  }
+
+  Fraction { numerator, denominator: sum(weights).mul(nat(stage.inflows.size)) }
+}
+
+// The weighted sum of the readings from the first `level_count` levels.
+spec fn weighted_readings(stage: Stage, weights: [Nat], level_count: Int, measure: Measure) -> Int {
+  require 0 <= level_count <= weights.size, weights.size == stage.capacity + 1
+
+  if level_count == 0 { return 0 }
+  level = level_count - 1
+  readings = stage.inflows.sum(inflow => expected_reading(stage, level, inflow, measure))
+  weighted_readings(stage, weights, level, measure) + weights[level].value() * readings
+}
+
+fn sum(weights: [Nat]) -> Nat {
+  claim result.value() == total(weights)
+
+  var whole = Nat.zero()
+  for weight in weights { whole = whole.add(weight) }
+  whole
+}
+
+pub fn Outlook.yearly_turbine(self) -> Fraction {
+  fraction.sum(@seasons.map(season => season.mean_turbine))
+}
+
+pub fn Outlook.yearly_spill(self) -> Fraction {
+  fraction.sum(@seasons.map(season => season.mean_spill))
+}
