@@ -1,8 +1,7 @@
 // Exact fractions of any size. Rounding happens only in the functions that make text.
 import big { Nat }
 
-// A fraction that's 0 or more. It needn't be in lowest terms, so compare by `is_at_most` and not
-// by `==`.
+// A fraction that's 0 or more. It needn't be in lowest terms, so use `compare` and not `==`.
 pub data Fraction { numerator: Nat, denominator: Nat } where not denominator.is_zero()
 
 pub fn nat(n: Int) -> Nat {
@@ -23,14 +22,53 @@ pub spec fn at_most(a: Fraction, b: Fraction) -> Bool {
   a.numerator.value() * b.denominator.value() <= b.numerator.value() * a.denominator.value()
 }
 
+pub proof fn at_most_is_transitive(a: Fraction, b: Fraction, c: Fraction) {
+  claim if at_most(a, b) and at_most(b, c) { at_most(a, c) }
+}
+
+// Returns -1, 0 or 1, as this fraction is less than, equal to or greater than the other.
+pub fn Fraction.compare(self, other: Fraction) -> Int {
+  claim (result <= 0) == at_most(self, other)
+  claim (result >= 0) == at_most(other, self)
+
+  @numerator.mul(other.denominator).compare(other.numerator.mul(@denominator))
+}
+
 pub fn Fraction.is_at_most(self, other: Fraction) -> Bool {
   claim result == at_most(self, other)
 
-  @numerator.mul(other.denominator).compare(other.numerator.mul(@denominator)) <= 0
+  @compare(other) <= 0
 }
 
-pub fn Fraction.equals(self, other: Fraction) -> Bool {
-  @is_at_most(other) and other.is_at_most(self)
+pub fn least(values: [Fraction]) -> Fraction {
+  require values.size > 0
+  claim values.has(result) and every value in values { at_most(result, value) }
+
+  var found = 0
+  for index in 1..values.size {
+    invariant 0 <= found < index and every done in 0..index { at_most(values[found], values[done]) }
+
+    prove every done in 0..index {
+      if at_most(values[index], values[found]) { at_most(values[index], values[done]) }
+    } by {
+      at_most_is_transitive(values[index], values[found], values[done])
+    }
+
+    if values[index].compare(values[found]) < 0 { found = index }
+  }
+
+  values[found]
+}
+
+pub fn greatest(values: [Fraction]) -> Fraction {
+  require values.size > 0
+
+  var found = 0
+  for index in 1..values.size {
+    if values[index].compare(values[found]) > 0 { found = index }
+  }
+
+  values[found]
 }
 
 pub fn Fraction.add(self, other: Fraction) -> Fraction {

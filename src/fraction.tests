@@ -32,3 +32,8 @@ test "what isn't plainly a chance is refused" {
   text = each("", "%", ".%", "5", "0.05", "-1%", "100.01%", "1.2.3%", "1/0", "0/0", "3/2", "1/")
   expect parse_chance(text) is none
 }
+
+test "the least and the greatest are found by value" {
+  values = [Fraction(3, 6), Fraction(2, 3), Fraction(10, 100), Fraction(1, 2)]
+  expect least(values) == Fraction(10, 100) and greatest(values) == Fraction(2, 3)
+}

@@ -55,6 +55,6 @@ test "in the long run, as much water leaves as arrives" (small: SmallPlan) {
       }
     }
 
-    expect leaving.equals(arriving)
+    expect leaving.compare(arriving) == 0
   }
 }
