@@ -1,4 +1,4 @@
-// release-odds PLAN
+// release-odds [--exact] [--levels] PLAN
 //
 // Reads a plan, and prints each table's long-run odds and a ranking.
 import cli
@@ -12,7 +12,11 @@ import ./report
 
 // Finds the long-run chance that a reservoir runs short or spills under each table of releases in
 // the file PLAN (or - for standard input), and ranks the tables.
-data Options { plan: cli.FileOrDash }
+data Options {
+  plan: cli.FileOrDash,
+  exact: Bool,   // print fractions in lowest terms, with no rounding
+  levels: Bool,  // also print the chance of each level in each season
+}
 
 Options is cli.Cli { plan as "PLAN" }
 
@@ -31,7 +35,8 @@ fn read_plan(file: cli.FileOrDash) -> Plan {
 fn run(options: Options) {
   plan = read_plan(options.plan)
   ranked = ranking.rank(plan.tables.map(table => odds.assess(plan, table)), plan.shortage_limit)
-  io.with_stdout(printer => printer(report.text(plan, ranked))) catch e {
+  style = report.Style { is_exact: options.exact, shows_levels: options.levels }
+  io.with_stdout(printer => printer(report.text(plan, ranked, style))) catch e {
     fail Failure.write_failed("the output is incomplete: {e.text()}")
   }
 }

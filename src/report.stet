@@ -6,18 +6,28 @@ import ./patterns { Pattern }
 import ./plan { Plan }
 import ./ranking { Ranking, Standing }
 
-pub fn text(plan: Plan, ranked: Ranking) -> Text {
-  var sections: List<Text> = [introduction(plan)]
-  for standing in ranked.standings { sections.push(table_section(plan, standing)) }
-  sections.push(ranking_section(ranked))
+pub data Style { is_exact: Bool, shows_levels: Bool }
+
+fn Style.chance(self, value: Fraction) -> Text {
+  if @is_exact { value.exact_text() } else { value.percent_text() }
+}
+
+fn Style.amount(self, value: Fraction) -> Text {
+  if @is_exact { value.exact_text() } else { value.decimal_text() }
+}
+
+pub fn text(plan: Plan, ranked: Ranking, style: Style) -> Text {
+  var sections: List<Text> = [introduction(plan, style)]
+  for standing in ranked.standings { sections.push(table_section(plan, standing, style)) }
+  sections.push(ranking_section(ranked, style))
   sections.push(conclusion(ranked))
   sections.join("\n")
 }
 
-fn introduction(plan: Plan) -> Text {
+fn introduction(plan: Plan, style: Style) -> Text {
   """
     Capacity: {plan.capacity.with_noun("unit", "units")}
-    Shortage limit: {plan.shortage_limit.percent_text()} in each season
+    Shortage limit: {style.chance(plan.shortage_limit)} in each season
 
     Shortage, Fields short, Empty and Spill are long-run chances. A shortage is when
     the turbine or the fields get less than they ask for. Turbine and Spilled are
@@ -26,7 +36,7 @@ fn introduction(plan: Plan) -> Text {
     """
 }
 
-fn table_section(plan: Plan, standing: Standing) -> Text {
+fn table_section(plan: Plan, standing: Standing, style: Style) -> Text {
   outlooks = standing.odds.outlooks
   var section = "Table {standing.odds.name}\n"
   if outlooks.size > 1 {
@@ -49,7 +59,8 @@ fn table_section(plan: Plan, standing: Standing) -> Text {
       section.add("  These odds are averages over the cycle.\n")
     }
 
-    section.add(season_grid(plan, outlook))
+    section.add(season_grid(plan, outlook, style))
+    if style.shows_levels { section.add(level_grid(plan, outlook, style)) }
   }
 
   section
@@ -73,17 +84,17 @@ fn levels_text(levels: [Int]) -> Text {
   "{if levels.size == 1 { "level" } else { "levels" }} {runs.join(", ")}"
 }
 
-fn season_grid(plan: Plan, outlook: Outlook) -> Text {
+fn season_grid(plan: Plan, outlook: Outlook, style: Style) -> Text {
   var rows: List<List<Text>> = [
     ["Season", "Shortage", "Fields short", "Empty", "Spill", "Turbine", "Spilled"],
   ]
   for index, season in outlook.seasons {
     var row: List<Text> = [plan.seasons[index].name]
     for chance in [season.shortage, season.fields_short, season.empty, season.spill] {
-      row.push(chance.percent_text())
+      row.push(style.chance(chance))
     }
 
-    for amount in [season.mean_turbine, season.mean_spill] { row.push(amount.decimal_text()) }
+    for amount in [season.mean_turbine, season.mean_spill] { row.push(style.amount(amount)) }
     if not season.shortage.is_at_most(plan.shortage_limit) { row.push("over the limit") }
     rows.push(row)
   }
@@ -91,7 +102,24 @@ fn season_grid(plan: Plan, outlook: Outlook) -> Text {
   grid(rows, [:left, :right, :right, :right, :right, :right, :right])
 }
 
-fn ranking_section(ranked: Ranking) -> Text {
+// Leaves out the levels at which no season starts.
+fn level_grid(plan: Plan, outlook: Outlook, style: Style) -> Text {
+  var header: List<Text> = ["Level"]
+  for season in plan.seasons { header.push(season.name) }
+
+  var rows: List<List<Text>> = [header]
+  for level in 0..=plan.capacity {
+    if outlook.seasons.all(season => season.start_chances[level].numerator.is_zero()) { continue }
+    var row: List<Text> = ["{level}"]
+    for season in outlook.seasons { row.push(style.chance(season.start_chances[level])) }
+    rows.push(row)
+  }
+
+  "\n  The chance that each season starts at each level:\n"
+    + grid(rows, List.filled(plan.seasons.size + 1, Align.right))
+}
+
+fn ranking_section(ranked: Ranking, style: Style) -> Text {
   var rows: List<List<Text>> = [
     ["#", "Table", "Worst shortage", "Turbine a year", "Spilled a year", "Limit"],
   ]
@@ -99,9 +127,9 @@ fn ranking_section(ranked: Ranking) -> Text {
     var row: List<Text> = [
       "{index + 1}",
       standing.odds.name,
-      standing.worst_shortage.percent_text(),
-      standing.least_turbine.decimal_text(),
-      standing.most_spill.decimal_text(),
+      style.chance(standing.worst_shortage),
+      style.amount(standing.least_turbine),
+      style.amount(standing.most_spill),
       if standing.keeps_limit { "kept" } else { "broken" },
     ]
     if standing.odds.outlooks.size > 1 { row.push("depends on the starting level (worst shown)") }
