@@ -1,5 +1,6 @@
 // Solves for the settled weights of the levels in one pattern.
 import big { Integer, Nat }
+import parallel
 import ./chain { Chain }
 import ./linear
 import ./patterns { Pattern }
@@ -32,7 +33,7 @@ pub fn is_settled(chain: Chain, pattern: Pattern, candidate: [Nat]) -> Bool {
 // level's weight is fixed at 1. Every level leads to that one, so no principal minor is 0.
 fn balance_equations(chain: Chain, levels: [Int]) -> List<List<Integer>> {
   year_count = chain.year_count().to_integer()
-  years = levels.map(level => chain.year_from(level))
+  years = parallel.map(levels, level => chain.year_from(level))
   last = levels.size - 1
   List.filled_by(last, row => {
     var equation = years.map(year => year[levels[row]].to_integer().neg())
