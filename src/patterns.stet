@@ -18,6 +18,7 @@ pub fn find(chain: Chain) -> List<Pattern> {
   moves_back = moves.reversed()
   classes = closed_classes(moves)
   starts = classes.map(nodes => {
+    // allow(slow-guard): the search visits each of these nodes anyway.
     is_reached = moves_back.reached(nodes)
     List.filled_by(level_count, level => level).filter(level => is_reached[level])
   })

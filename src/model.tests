@@ -1,0 +1,108 @@
+// Compares the odds with a model that's written from the spec, and shares no code with the program.
+// It moves water a unit at a time, and lets years pass in floating point until nothing changes.
+import ./fraction { Fraction }
+import ./odds
+import ./plan { Plan }
+import ./samples { SmallPlan }
+
+// `readings` are shortage, fields short, empty, spill, turbine units and spilled units.
+data Outcome { end_level: Int, readings: List<Int> }
+
+fn live_season(plan: Plan, season: Int, level: Int, inflow: Int) -> Outcome {
+  need = plan.seasons[season].irrigation
+  release = plan.tables[0].bands[level].releases[season]
+  var fields = 0, turbine = 0, stored = 0, spilled = 0
+  for _ in 0..level + inflow {
+    if fields < need {
+      fields += 1
+    } else if turbine < release {
+      turbine += 1
+    } else if stored < plan.capacity {
+      stored += 1
+    } else {
+      spilled += 1
+    }
+  }
+
+  events = [fields + turbine < need + release, fields < need, stored == 0, spilled > 0]
+  Outcome { end_level: stored, readings: events.map(event => Int(event)) + [turbine, spilled] }
+}
+
+// Moves the levels' chances on by a season, and returns its mean readings.
+fn pass_season(plan: Plan, season: Int, edit chances: List<F64>) -> List<F64> {
+  inflows = plan.seasons[season].inflows
+  var next = List.filled(chances.size, 0.0), means = List.filled(6, 0.0)
+  for level, chance in chances {
+    share = chance / F64(inflows.size)
+    for inflow in inflows {
+      outcome = live_season(plan, season, level, inflow)
+      next[outcome.end_level] += share
+      for index, reading in outcome.readings { means[index] += share * F64(reading) }
+    }
+  }
+
+  chances = next
+  means
+}
+
+// For each starting level, the chance of each level 2^50 years on. Half of those years are skipped
+// at random, which averages over any cycle.
+fn far_future(plan: Plan) -> List<List<F64>> {
+  levels = List.filled_by(plan.capacity + 1, level => level)
+  var rows = levels.map(start => {
+    var chances = levels.map(level => if level == start { 1.0 } else { 0.0 })
+    for season in 0..plan.seasons.size { _ = pass_season(plan, season, edit chances) }
+    chances[start] += 1.0
+    chances
+  })
+
+  for _ in 0..50 {
+    rows = rows.map(row => {
+      twice = levels.map(end => levels.sum(middle => row[middle] * rows[middle][end]))
+      whole = twice.sum()
+      twice.map(chance => chance / whole)
+    })
+  }
+
+  rows
+}
+
+fn is_close(a: [F64], b: [F64]) -> Bool {
+  a.size == b.size and every index in 0..a.size { (a[index] - b[index]).abs() < 1e-11 }
+}
+
+fn floats(values: [Fraction]) -> List<F64> {
+  values.map(value => {
+    value.numerator.to_integer().divide_to_float(value.denominator.to_integer())
+      else panic("these values are small")
+  })
+}
+
+test "the odds match a model, from every starting level" (small: SmallPlan) {
+  plan = small.plan()
+  future = far_future(plan)
+  outlooks = odds.assess(plan, plan.tables[0]).outlooks
+  expect (outlooks.size > 1) == future.any(row => not is_close(row, future[0]))
+
+  for start, row in future {
+    // A start that isn't certain to reach one pattern is listed under several.
+    certain = outlooks.filter(outlook => outlook.pattern.certain_starts.has(start))
+    possible = outlooks.count(outlook => outlook.pattern.possible_starts.has(start))
+    expect (certain.size == 1 and possible == 0) or (certain.size == 0 and possible > 1)
+
+    outlook = certain.first() else continue
+    var chances = copy row
+    for index, season in outlook.seasons {
+      expect is_close(floats(season.start_chances), chances)
+      found = [
+        season.shortage,
+        season.fields_short,
+        season.empty,
+        season.spill,
+        season.mean_turbine,
+        season.mean_spill,
+      ]
+      expect is_close(floats(found), pass_season(plan, index, edit chances))
+    }
+  }
+}
