@@ -5,6 +5,7 @@ import cli
 import io
 import system
 import ./odds
+import ./patterns
 import ./plan { Plan }
 import ./plan_file
 import ./ranking
@@ -32,8 +33,24 @@ fn read_plan(file: cli.FileOrDash) -> Plan {
   }
 }
 
+// Above this capacity, a table can take minutes.
+const comfortable_capacity = 2000
+
+// The usual cause of a huge plan is a unit that's too small, such as the liter.
+fn check_size(plan: Plan) {
+  advice = "try a larger unit of water"
+  if not patterns.can_search(plan.capacity, plan.seasons.size) {
+    fail Failure.bad_plan("there are too many levels to work through; {advice}")
+  }
+
+  if plan.capacity > comfortable_capacity {
+    io.print_error("release-odds: this many levels may take a lot of time and memory; {advice}")
+  }
+}
+
 fn run(options: Options) {
   plan = read_plan(options.plan)
+  check_size(plan)
   ranked = ranking.rank(plan.tables.map(table => odds.assess(plan, table)), plan.shortage_limit)
   style = report.Style { is_exact: options.exact, shows_levels: options.levels }
   io.with_stdout(printer => printer(report.text(plan, ranked, style))) catch e {

@@ -166,6 +166,31 @@ test "each failure has its message and exit code, and prints no report" with sce
   })
 }
 
+fn always_full(capacity: Int) -> Text {
+  "capacity {capacity}\nshortage limit 0%\nseason a\ninflows 1\nirrigation 0\n"
+    + "table t\nlevels 0-{capacity} release 0"
+}
+
+test "a large capacity brings a warning, and one that can't be searched is refused" with scenarios {
+  with_tool(() => {
+    expect report_on(always_full(2000)).ends_with("Recommended: t\n")
+
+    large = run_command("-", input: always_full(2001))
+    expect large.exit_code == 0 and large.stdout.ends_with("Recommended: t\n")
+    expect large.stderr
+      == "release-odds: this many levels may take a lot of time and memory; "
+        + "try a larger unit of water\n"
+
+    for capacity in [1 << 30, 1_000_000_000_000_000_000] {
+      expect run_command("-", input: always_full(capacity)) == CommandResult {
+        exit_code: 1,
+        stderr: "release-odds: there are too many levels to work through; "
+          + "try a larger unit of water\n",
+      }
+    }
+  })
+}
+
 test "a reader that goes away ends the tool with 141" with scenarios {
   with_tool(() => {
     process = start_command("plan")

@@ -2,6 +2,7 @@
 // and not on how likely they are. All levels here are those at the start of the year.
 import graph { Graph }
 import ./chain { Chain }
+import ./water { Units }
 
 // A closed class of the yearly chain. The lists are in rising order.
 pub data Pattern {
@@ -10,6 +11,11 @@ pub data Pattern {
   certain_starts: List<Int>,   // these always end up in this pattern
   possible_starts: List<Int>,  // these end up in this one or another, as the inflows fall
 } where levels.size > 0
+
+// A Graph holds at most 2^30 nodes, and the search takes one for each level in each season.
+pub fn can_search(capacity: Units, season_count: Size) -> Bool {
+  i128(capacity + 1) * season_count <= 1 << 30
+}
 
 // Returns every pattern, in order of their lowest levels. There's always at least one.
 pub fn find(chain: Chain) -> List<Pattern> {

@@ -1,0 +1,33 @@
+#!/bin/sh
+# Runs large plans through the built program, $PROGRAM. It runs in an empty folder.
+set -eu
+
+# 501 levels and 12 seasons, with 30 scattered inflows each. The settled weights have thousands of
+# digits, and the program checks them exactly before it prints anything.
+awk 'BEGIN {
+  print "capacity 500\nshortage limit 20%"
+  seed = 1
+  for (season = 1; season <= 12; season++) {
+    printf "season %d\nirrigation 25\ninflows", season
+    for (year = 1; year <= 30; year++) { seed = seed * 75 % 65537; printf " %d", seed % 251 }
+    print ""
+  }
+  print "table greedy\nlevels 0-500 release 300"
+  print "table stepped\nlevels 0-250 release 80\nlevels 251-500 release 125"
+}' > dense.plan
+"$PROGRAM" dense.plan > out
+grep -qx 'Recommended: stepped' out
+
+# A fair random walk spends the same time at each of its 1,001 levels, so its odds are known.
+cat > walk.plan <<PLAN
+capacity 1000
+shortage limit 1/2002
+season year
+  inflows 0 2
+  irrigation 0
+table steady
+  levels 0-1000 release 1
+PLAN
+"$PROGRAM" --exact walk.plan > out
+grep -Eqx ' +year +1/2002 +0 +1/1001 +1/2002 +2001/2002 +1/2002' out
+grep -qx 'Recommended: steady' out
