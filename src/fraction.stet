@@ -71,10 +71,15 @@ pub fn greatest(values: [Fraction]) -> Fraction {
   values[found]
 }
 
+// Uses the least common denominator. The seasons' denominators are long and nearly the same, so
+// their product would be many times longer.
 pub fn Fraction.add(self, other: Fraction) -> Fraction {
+  common = @denominator.gcd(other.denominator)
+  own_scale = quotient(other.denominator, common)
+  other_scale = quotient(@denominator, common)
   Fraction {
-    numerator: @numerator.mul(other.denominator).add(other.numerator.mul(@denominator)),
-    denominator: @denominator.mul(other.denominator),
+    numerator: @numerator.mul(own_scale).add(other.numerator.mul(other_scale)),
+    denominator: @denominator.mul(own_scale),
   }
 }
 
