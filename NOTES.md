@@ -21,3 +21,22 @@
 5. If any table keeps the limit, we're told the one of those that gives the turbine the most.
 6. If the long-run pattern depends on the starting level, the report says so.
 7. A plan with a mistake in it is refused, and nothing is guessed in its place.
+
+## Other rules
+- A chance that's exactly at the limit keeps it. The comparison is exact, so a season can be marked
+  "over the limit" although its rounded chance looks the same as the limit.
+- The tables that keep the limit are ranked by turbine water, then by worst shortage, then by spill.
+  Those that break it follow, by worst shortage, then by turbine water, then by spill. A full tie
+  keeps the plan's order. Each table's odds are printed in the order of the ranking.
+- If a table has several patterns, each of its figures in the ranking is the worst of any pattern,
+  so they may come from different ones. Every level from empty to full counts as a possible start.
+- Over a cycle of several years, a chance is the share of the years, and the limit applies to that.
+- Printed numbers are rounded to two places, with halves up. "0%" means impossible and "100%" means
+  certain; what would only round to those is "<0.01%" or ">99.99%".
+- Every season needs an `irrigation` line, even if it's 0. A limit needs its `%` or its `/`.
+- No two seasons, or two tables, may have names that differ only in case or spacing. A name may be
+  in any script, but `#` begins a comment. Numbers use the digits 0 to 9, with no commas.
+- A capacity of 0 is allowed, for a plant with no storage.
+- An amount can be at most 10^18, and the levels times the seasons at most 2^30. Both come from the
+  machine, which would run out of memory well before the second. A capacity above 2,000 brings a
+  warning on standard error, and the work goes on.
