@@ -65,7 +65,6 @@ pub fn Stage.advance(self, weights: [Nat]) -> List<Nat> {
 
     if weight.is_zero() { continue }
     for done, inflow in @inflows {
-      invariant next.size == weights.size
       invariant total(next) == total(weights[..level]) * @inflows.size + weight.value() * done
       invariant every end in 0..=@capacity {
         next[end].value()

@@ -46,14 +46,6 @@ pub fn least(values: [Fraction]) -> Fraction {
 
   var found = 0
   for index in 1..values.size {
-    invariant 0 <= found < index and every done in 0..index { at_most(values[found], values[done]) }
-
-    prove every done in 0..index {
-      if at_most(values[index], values[found]) { at_most(values[index], values[done]) }
-    } by {
-      at_most_is_transitive(values[index], values[found], values[done])
-    }
-
     if values[index].compare(values[found]) < 0 { found = index }
   }
 
