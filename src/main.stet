@@ -64,6 +64,10 @@ fn report_error(exit_code: u8, message: Str) -> u8 {
 }
 
 fn main() -> u8 {
+  // A report that couldn't be written is never passed off as a success, or as another failure.
+  claim if io.with_stdout failed _ { result == 3 }
+  claim if result == 0 { io.with_stdout returned _ or cli.report called }  // as for --help
+
   options = cli.read<Options>("release-odds") catch e { return cli.report(e) }
   run(options) catch failure {
     return match failure {

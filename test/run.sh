@@ -29,5 +29,9 @@ expect_text err 'this table has no row for level 5'
 expect_exit 2 "$PROGRAM" missing
 expect_text err 'no such file or folder'
 
+# Every write to /dev/full fails, as on a full disk.
+expect_exit 3 sh -c '"$PROGRAM" "$1" > /dev/full' sh "$example"
+expect_text err 'release-odds: the output is incomplete'
+
 expect_exit 0 "$PROGRAM" --help
 expect_text out usage
