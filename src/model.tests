@@ -5,19 +5,31 @@ import ./odds
 import ./plan { Plan }
 import ./samples { SmallPlan }
 
+// One table of a plan. It has a release for each season and level, and doesn't use the bands.
+data Model { plan: Plan, releases: List<List<Int>> }
+
+fn Model.new(small: SmallPlan, table: Int) -> Model {
+  plan = small.plan()
+  releases = List.filled_by(plan.seasons.size, season => {
+    List.filled_by(plan.capacity + 1, level => small.release(table, season, level))
+  })
+
+  Model { plan, releases }
+}
+
 // `readings` are shortage, fields short, empty, spill, turbine units and spilled units.
 data Outcome { end_level: Int, readings: List<Int> }
 
-fn live_season(plan: Plan, season: Int, level: Int, inflow: Int) -> Outcome {
-  need = plan.seasons[season].irrigation
-  release = plan.tables[0].bands[level].releases[season]
+fn Model.live_season(self, season: Int, level: Int, inflow: Int) -> Outcome {
+  need = @plan.seasons[season].irrigation
+  release = @releases[season][level]
   var fields = 0, turbine = 0, stored = 0, spilled = 0
   for _ in 0..level + inflow {
     if fields < need {
       fields += 1
     } else if turbine < release {
       turbine += 1
-    } else if stored < plan.capacity {
+    } else if stored < @plan.capacity {
       stored += 1
     } else {
       spilled += 1
@@ -29,13 +41,13 @@ fn live_season(plan: Plan, season: Int, level: Int, inflow: Int) -> Outcome {
 }
 
 // Moves the levels' chances on by a season, and returns its mean readings.
-fn pass_season(plan: Plan, season: Int, edit chances: List<F64>) -> List<F64> {
-  inflows = plan.seasons[season].inflows
+fn Model.pass_season(self, season: Int, edit chances: List<F64>) -> List<F64> {
+  inflows = @plan.seasons[season].inflows
   var next = List.filled(chances.size, 0.0), means = List.filled(6, 0.0)
   for level, chance in chances {
     share = chance / F64(inflows.size)
     for inflow in inflows {
-      outcome = live_season(plan, season, level, inflow)
+      outcome = @live_season(season, level, inflow)
       next[outcome.end_level] += share
       for index, reading in outcome.readings { means[index] += share * F64(reading) }
     }
@@ -47,11 +59,11 @@ fn pass_season(plan: Plan, season: Int, edit chances: List<F64>) -> List<F64> {
 
 // For each starting level, the chance of each level 2^50 years on. Half of those years are skipped
 // at random, which averages over any cycle.
-fn far_future(plan: Plan) -> List<List<F64>> {
-  levels = List.filled_by(plan.capacity + 1, level => level)
+fn Model.far_future(self) -> List<List<F64>> {
+  levels = List.filled_by(@plan.capacity + 1, level => level)
   var rows = levels.map(start => {
     var chances = levels.map(level => if level == start { 1.0 } else { 0.0 })
-    for season in 0..plan.seasons.size { _ = pass_season(plan, season, edit chances) }
+    for season in 0..@plan.seasons.size { _ = @pass_season(season, edit chances) }
     chances[start] += 1.0
     chances
   })
@@ -80,8 +92,13 @@ fn floats(values: [Fraction]) -> List<F64> {
 
 test "the odds match a model, from every starting level" (small: SmallPlan) {
   plan = small.plan()
-  future = far_future(plan)
-  outlooks = odds.assess(plan, plan.tables[0]).outlooks
+  for index, table in plan.tables {
+    expect_same_odds(odds.assess(plan, table).outlooks, Model(small, index))
+  }
+}
+
+fn expect_same_odds(outlooks: [odds.Outlook], model: Model) {
+  future = model.far_future()
   expect (outlooks.size > 1) == future.any(row => not is_close(row, future[0]))
 
   for start, row in future {
@@ -102,7 +119,7 @@ test "the odds match a model, from every starting level" (small: SmallPlan) {
         season.mean_turbine,
         season.mean_spill,
       ]
-      expect is_close(floats(found), pass_season(plan, index, edit chances))
+      expect is_close(floats(found), model.pass_season(index, edit chances))
     }
   }
 }

@@ -1,3 +1,5 @@
+import ./samples { SmallPlan }
+
 const sample = """
   capacity 4  # in thousands of cubic meters
   shortage limit 10%
@@ -35,6 +37,10 @@ test "a plan is read in full" {
       },
     ],
   }
+}
+
+test "a plan that's written out reads back the same" (small: SmallPlan) {
+  expect parse(small.text()) == small.plan()
 }
 
 test "a file from Windows reads the same" {

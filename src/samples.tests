@@ -7,15 +7,42 @@ import ./water { Units }
 
 pub type Few = Int where 0 <= it <= 5
 
-// A generated season. Its amounts are few, so that ties, empty and full all come up often.
-pub data SmallSeason { inflow: Few, more_inflows: [Few?; 2], irrigation: Few, releases: [Few; 6] }
-pub data SmallPlan { capacity: Few, season: SmallSeason, more_seasons: [SmallSeason?; 2] }
+// A generated plan. Its amounts are few, so that ties, empty and full all come up often.
+pub data SmallPlan {
+  capacity: Few,
+  limit_sixths: Sixths,
+  season: SmallSeason,
+  more_seasons: [SmallSeason?; 2],
+  first_table: SmallTable,
+  more_tables: [SmallTable?; 2],
+}
 
-// A plan with one table.
+pub type Sixths = Int where 0 <= it <= 6
+pub data SmallSeason { inflow: Few, more_inflows: [Few?; 2], irrigation: Few }
+
+// There's an entry for each level. Level 0 always begins a row.
+pub data SmallTable { entries: [SmallEntry; 6], is_written_backward: Bool }
+pub data SmallEntry { joins_row_below: Bool, releases: [Few; 3] }
+
+fn SmallPlan.seasons(self) -> List<SmallSeason> {
+  [@season] + @more_seasons.filter_map(season => season)
+}
+
+fn SmallPlan.tables(self) -> List<SmallTable> {
+  [@first_table] + @more_tables.filter_map(table => table)
+}
+
+// What a table releases, worked out with no help from the plan's bands.
+pub fn SmallPlan.release(self, table: Int, season: Int, level: Int) -> Int {
+  entries = @tables()[table].entries
+  var low = level
+  while low > 0 and entries[low].joins_row_below { low -= 1 }
+  entries[low].releases[season]
+}
+
 pub fn SmallPlan.plan(self) -> Plan {
-  small = [@season] + @more_seasons.filter_map(season => season)
-  var seasons = List<Season>()
-  for index, season in small {
+  var seasons = List<Season>(), tables = List<ReleaseTable>()
+  for index, season in @seasons() {
     var inflows: List<Units> = [season.inflow]
     for more in season.more_inflows {
       if more is some(inflow) { inflows.push(inflow) }
@@ -24,13 +51,50 @@ pub fn SmallPlan.plan(self) -> Plan {
     seasons.push(Season { name: "s{index}", inflows, irrigation: season.irrigation / 2 })
   }
 
-  bands = List.filled_by(@capacity + 1, level => {
-    Band { low: level, high: level, releases: small.map(season => Units(season.releases[level])) }
-  })
+  for index, table in @tables() {
+    var bands = List<Band>()
+    for level, entry in table.entries[..@capacity + 1] {
+      if level > 0 and entry.joins_row_below {
+        bands[bands.size - 1].high = level
+      } else {
+        releases = entry.releases[..seasons.size].map(release => Units(release))
+        bands.push(Band { low: level, high: level, releases })
+      }
+    }
 
-  tables: List<ReleaseTable> = [ReleaseTable { name: "t", bands }]
-  Plan { capacity: @capacity, shortage_limit: Fraction(1, 4), seasons, tables }
+    tables.push(ReleaseTable { name: "t{index}", bands })
+  }
+
+  Plan { capacity: @capacity, shortage_limit: Fraction(@limit_sixths, 6), seasons, tables }
 }
+
+// The plan as a user would write it.
+pub fn SmallPlan.text(self) -> Text {
+  plan = @plan()
+  var lines: List<Text> = ["capacity {plan.capacity}", "shortage limit {@limit_sixths}/6"]
+  for season in plan.seasons {
+    lines.push("season {season.name}")
+    lines.push("inflows {spaced(season.inflows)}")
+    lines.push("irrigation {season.irrigation}")
+  }
+
+  for index, table in plan.tables {
+    rows = table.bands.map(band => row_text(band))
+    lines.push("table {table.name}")
+    lines.append(if @tables()[index].is_written_backward { rows.reversed() } else { rows })
+  }
+
+  lines.join("\n")
+}
+
+// Uses the short forms wherever they fit.
+fn row_text(band: Band) -> Text {
+  levels = if band.low == band.high { "level {band.low}" } else { "levels {band.low}-{band.high}" }
+  is_flat = band.releases.all(release => release == band.releases[0])
+  "{levels} release {spaced(if is_flat { band.releases[..1] } else { band.releases[..] })}"
+}
+
+fn spaced(amounts: [Units]) -> Text { amounts.map(amount => "{amount}").join(" ") }
 
 pub fn first_chain(plan: Plan) -> Chain { Chain(plan, plan.tables[0]) }
 
