@@ -1,5 +1,7 @@
 // These tests run the real main on a simulated machine.
 import server/scenarios { CommandResult, run_command, start_command }
+import ./model
+import ./samples { SmallPlan }
 
 // odds.tests works this plan's first table out by hand.
 const two_seasons = """
@@ -149,6 +151,67 @@ test "the report says when the level goes round a cycle" with scenarios {
       all           0%            0%  50.00%     0%     1.00     0.00
     """
   with_tool(() => { expect report_on(plan).contains(expected) })
+}
+
+// A row of the ranking, as --exact prints it. Each figure is a numerator and a denominator.
+data PrintedRow { table: Int, figures: List<(Int, Int)>, is_kept: Bool, has_warning: Bool }
+
+fn whole_number(digits: Str) -> Int { digits.to_int() else panic("these plans are small") }
+
+fn printed_ranking(printed: Str) -> List<PrintedRow> {
+  (_, ranking_and_after) = printed.cut_text("\nRanking\n")
+  (grid, _) = (ranking_and_after else panic("there's a ranking")).cut_text("\n\n")
+  grid.lines()[1..].map(line => {
+    words = line.words().list()
+    PrintedRow {
+      table: whole_number(words[1].trim_prefix("t")),
+      figures: words[2..5].map(word => {
+        (above, below) = word.cut('/')
+        (whole_number(above), whole_number(below else "1"))
+      }),
+      is_kept: words[5] == "kept",
+      has_warning: line.contains("depends on the starting level"),
+    }
+  })
+}
+
+// Positive if `a` is the greater.
+fn difference(a: (Int, Int), b: (Int, Int)) -> i128 { i128(a.0) * b.1 - i128(b.0) * a.1 }
+
+fn is_rightly_above(upper: PrintedRow, lower: PrintedRow) -> Bool {
+  if upper.is_kept != lower.is_kept { return upper.is_kept }
+  less_shortage = difference(lower.figures[0], upper.figures[0])
+  more_turbine = difference(upper.figures[1], lower.figures[1])
+  less_spill = difference(lower.figures[2], upper.figures[2])
+  leads = if upper.is_kept {
+    [more_turbine, less_shortage, less_spill]
+  } else {
+    [less_shortage, more_turbine, less_spill]
+  }
+
+  if leads.first_where(lead => lead != 0) is some(lead) { return lead > 0 }
+  upper.table < lower.table
+}
+
+test "the printed ranking, warnings and advice match a model" (small: SmallPlan) with scenarios {
+  with_tool(() => {
+    printed = report_on(small.text(), "--exact")
+    rows = printed_ranking(printed)
+    expect rows.map(row => row.table).sorted() == List.filled_by(small.plan().tables.size, n => n)
+
+    for index, row in rows {
+      figures = row.figures.map(((above, below)) => F64(above) / F64(below))
+      expect model.is_close(figures, model.worst_figures(small, row.table))
+      expect row.is_kept == (difference(row.figures[0], (small.limit_sixths, 6)) <= 0)
+      expect row.has_warning == model.depends_on_start(small, row.table)
+      expect row.has_warning
+        == printed.contains("Table t{row.table}\n  The long-run pattern depends on the starting")
+      if index > 0 { expect is_rightly_above(rows[index - 1], row) }
+    }
+
+    advice = if rows[0].is_kept { "Recommended: t{rows[0].table}" } else { "No table is" }
+    expect (printed.lines().last() else "").starts_with(advice)
+  })
 }
 
 test "each failure has its message and exit code, and prints no report" with scenarios {

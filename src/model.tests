@@ -79,7 +79,32 @@ fn Model.far_future(self) -> List<List<F64>> {
   rows
 }
 
-fn is_close(a: [F64], b: [F64]) -> Bool {
+// The worst shortage, the least yearly turbine water and the most yearly spill, from any start.
+pub fn worst_figures(small: SmallPlan, table: Int) -> List<F64> {
+  model = Model(small, table)
+  var worst_shortage = 0.0, least_turbine = F64.infinity(), most_spill = 0.0
+  for row in model.far_future() {
+    var chances = copy row, turbine = 0.0, spill = 0.0
+    for season in 0..model.plan.seasons.size {
+      means = model.pass_season(season, edit chances)
+      worst_shortage = max(worst_shortage, means[0])
+      turbine += means[4]
+      spill += means[5]
+    }
+
+    least_turbine = min(least_turbine, turbine)
+    most_spill = max(most_spill, spill)
+  }
+
+  [worst_shortage, least_turbine, most_spill]
+}
+
+pub fn depends_on_start(small: SmallPlan, table: Int) -> Bool {
+  future = Model(small, table).far_future()
+  future.any(row => not is_close(row, future[0]))
+}
+
+pub fn is_close(a: [F64], b: [F64]) -> Bool {
   a.size == b.size and every index in 0..a.size { (a[index] - b[index]).abs() < 1e-11 }
 }
 

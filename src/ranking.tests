@@ -1,3 +1,5 @@
+import ./odds { Outlook, SeasonOdds }
+import ./patterns { Pattern }
 import ./samples { plan_of }
 
 // The tables' names in order, and then the recommendation. The limit is 25%.
@@ -56,4 +58,82 @@ test "a tie goes to the smaller shortage, and then to the table that's listed fi
     table y; level 0 release 0 3
     """)
     == "z y risky -> z"
+}
+
+// Made-up odds, in halves, so that tables often tie on one count or on several.
+type Halves = Int where 0 <= it <= 2
+data Figures { shortage: Halves, turbine: Halves, spill: Halves }
+
+// A table with a pattern for each of these, whose year has one season.
+fn made_up_table(name: Str, figures: [Figures]) -> TableOdds {
+  unused = Fraction(0, 1)
+  outlooks = figures.map(each_pattern => Outlook {
+    pattern: Pattern { levels: [0], period: 1, certain_starts: [0], possible_starts: [] },
+    seasons: [
+      SeasonOdds {
+        start_chances: [],
+        shortage: Fraction(each_pattern.shortage, 2),
+        fields_short: unused,
+        empty: unused,
+        spill: unused,
+        mean_turbine: Fraction(each_pattern.turbine, 2),
+        mean_spill: Fraction(each_pattern.spill, 2),
+      },
+    ],
+  })
+
+  TableOdds { name, outlooks }
+}
+
+// The tables' positions in the plan, best first, under a limit of `limit` halves.
+fn order_of(tables: [List<Figures>], limit: Halves) -> List<Text> {
+  made_up = List.filled_by(tables.size, index => made_up_table("{index}", tables[index]))
+  rank(made_up, Fraction(limit, 2)).standings.map(standing => standing.odds.name)
+}
+
+// The order that NOTES.md gives, as a key that sorts the best first.
+fn sort_key(figures: [Figures], limit: Halves) -> List<Int> {
+  var shortage = 0, turbine = 2, spill = 0
+  for pattern in figures {
+    shortage = max(shortage, pattern.shortage)
+    turbine = min(turbine, pattern.turbine)
+    spill = max(spill, pattern.spill)
+  }
+
+  if shortage <= limit { [0, -turbine, shortage, spill] } else { [1, shortage, -turbine, spill] }
+}
+
+fn expect_notes_order(tables: [List<Figures>], limit: Halves) {
+  positions = List.filled_by(tables.size, index => index)
+  expect order_of(tables, limit)
+    == positions.sorted_by(index => sort_key(tables[index], limit)).map(index => "{index}")
+}
+
+fn all_figures() -> List<Figures> {
+  List.filled_by(27, n => Figures { shortage: n % 3, turbine: n / 3 % 3, spill: n / 9 })
+}
+
+test "any two tables are put in the order that NOTES.md gives" {
+  limit = each(0..3)
+  for first in all_figures() {
+    for second in all_figures() { expect_notes_order([[first], [second]], limit) }
+  }
+}
+
+test "each figure is the worst of any pattern, whichever comes first" {
+  for first in all_figures() {
+    for second in all_figures() {
+      standing = judge(made_up_table("t", [first, second]), Fraction(1, 2))
+      expect standing.worst_shortage == Fraction(max(first.shortage, second.shortage), 2)
+      expect standing.least_turbine == Fraction(min(first.turbine, second.turbine), 2)
+      expect standing.most_spill == Fraction(max(first.spill, second.spill), 2)
+    }
+  }
+}
+
+type SomeFigures = List<Figures> where 1 <= it.size <= 3
+type SomeTables = List<SomeFigures> where it.size > 0
+
+test "many tables are put in the order that NOTES.md gives" (tables: SomeTables, limit: Halves) {
+  expect_notes_order(tables.map(figures => copy figures[..]), limit)
 }
