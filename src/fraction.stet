@@ -26,6 +26,19 @@ pub proof fn at_most_is_transitive(a: Fraction, b: Fraction, c: Fraction) {
   claim if at_most(a, b) and at_most(b, c) { at_most(a, c) }
 }
 
+// The same, whichever way round the three are.
+pub proof fn are_ordered(a: Fraction, b: Fraction, c: Fraction) {
+  claim every x in [a, b, c] {
+    every y in [a, b, c] {
+      every z in [a, b, c] {
+        if at_most(x, y) and at_most(y, z) { at_most(x, z) }
+      }
+    }
+  } by {
+    at_most_is_transitive(x, y, z)
+  }
+}
+
 // Returns -1, 0 or 1, as this fraction is less than, equal to or greater than the other.
 pub fn Fraction.compare(self, other: Fraction) -> Int {
   claim (result <= 0) == at_most(self, other)
@@ -54,6 +67,7 @@ pub fn least(values: [Fraction]) -> Fraction {
 
 pub fn greatest(values: [Fraction]) -> Fraction {
   require values.size > 0
+  claim values.has(result) and every value in values { at_most(value, result) }
 
   var found = 0
   for index in 1..values.size {

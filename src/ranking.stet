@@ -20,11 +20,45 @@ spec fn never_breaks(table: TableOdds, limit: Fraction) -> Bool {
   }
 }
 
+// Each figure is that of some pattern, and no pattern's is worse.
+spec fn has_worst_shortage(standing: Standing) -> Bool {
+  never_breaks(standing.odds, standing.worst_shortage) and any outlook in standing.odds.outlooks {
+    any season in outlook.seasons { season.shortage == standing.worst_shortage }
+  }
+}
+
+spec fn is_less(a: Fraction, b: Fraction) -> Bool { not at_most(b, a) }
+spec fn is_same(a: Fraction, b: Fraction) -> Bool { at_most(a, b) and at_most(b, a) }
+
+// The order that NOTES.md gives. Two tables tie if neither is better than the other.
+spec fn is_better(a: Standing, b: Standing) -> Bool {
+  if a.keeps_limit != b.keeps_limit { return a.keeps_limit }
+
+  same_turbine = is_same(a.least_turbine, b.least_turbine)
+  same_shortage = is_same(a.worst_shortage, b.worst_shortage)
+  if same_turbine and same_shortage {
+    is_less(a.most_spill, b.most_spill)
+  } else if same_shortage or (a.keeps_limit and not same_turbine) {
+    is_less(b.least_turbine, a.least_turbine)
+  } else {
+    is_less(a.worst_shortage, b.worst_shortage)
+  }
+}
+
+spec fn is_in_order(standings: [Standing]) -> Bool {
+  every lower in 0..standings.size {
+    every upper in 0..lower { not is_better(standings[lower], standings[upper]) }
+  }
+}
+
 pub fn rank(tables: [TableOdds], limit: Fraction) -> Ranking {
   require tables.size > 0
 
   // Every table is ranked, once.
   claim is_permutation(result.standings, tables.map(table => judge(table, limit)))
+
+  // No table is listed below one that it's better than.
+  claim is_in_order(result.standings)
 
   // A table that breaks the limit, in any season of any pattern, is never recommended.
   claim if result.recommended is some(name) {
@@ -53,6 +87,11 @@ fn judge(table: TableOdds, limit: Fraction) -> Standing {
   claim every outlook in table.outlooks { at_most(result.least_turbine, outlook.yearly_turbine()) }
   claim any outlook in table.outlooks { result.least_turbine == outlook.yearly_turbine() }
 
+  // The shortage and the spill are the worst of any pattern too.
+  claim has_worst_shortage(result)
+  claim every outlook in table.outlooks { at_most(outlook.yearly_spill(), result.most_spill) }
+  claim any outlook in table.outlooks { result.most_spill == outlook.yearly_spill() }
+
   shortages = table.outlooks.flat_map(outlook => outlook.seasons.map(season => season.shortage))
   Standing {
     odds: table,
@@ -68,6 +107,8 @@ fn judge(table: TableOdds, limit: Fraction) -> Standing {
 // Tables that keep the limit come first, by their turbine water, and the others follow by how
 // near they come to keeping it.
 fn is_ahead(a: Standing, b: Standing) -> Bool {
+  claim result == is_better(a, b)
+
   if a.keeps_limit != b.keeps_limit { return a.keeps_limit }
 
   by_turbine = b.least_turbine.compare(a.least_turbine)
@@ -80,35 +121,28 @@ fn is_ahead(a: Standing, b: Standing) -> Bool {
   }
 }
 
-// What the recommendation relies on: if `other` keeps the limit, then `leader` does too, with at
-// least as much turbine water.
-spec fn is_as_good(leader: Standing, other: Standing) -> Bool {
-  if other.keeps_limit {
-    leader.keeps_limit and at_most(other.least_turbine, leader.least_turbine)
-  } else {
-    true
-  }
+// If `a` is better than `b`, and `c` isn't, then `a` is better than `c`.
+proof fn better_carries_down(a: Standing, b: Standing, c: Standing) {
+  claim if is_better(a, b) and not is_better(c, b) { is_better(a, c) }
+
+  fraction.are_ordered(a.least_turbine, b.least_turbine, c.least_turbine)
+  fraction.are_ordered(a.worst_shortage, b.worst_shortage, c.worst_shortage)
+  fraction.are_ordered(a.most_spill, b.most_spill, c.most_spill)
 }
 
 // An insertion sort, so tables that tie stay in the plan's order.
 fn sort(edit standings: List<Standing>) {
   claim is_permutation(standings, old standings)
-  claim every other in standings { is_as_good(standings[0], other) }
+  claim is_in_order(standings)
 
   var sorted = List<Standing>()
   for done, standing in standings {
     invariant is_permutation(sorted, standings[..done])
-    invariant every other in sorted { is_as_good(sorted[0], other) }
+    invariant is_in_order(sorted)
 
     place = sorted.find_where(other => is_ahead(standing, other)) else sorted.size
-    prove every other in sorted {
-      if place == 0 { is_as_good(standing, other) }
-    } by {
-      fraction.at_most_is_transitive(
-        other.least_turbine,
-        sorted[0].least_turbine,
-        standing.least_turbine,
-      )
+    prove every later in place..sorted.size { is_better(standing, sorted[later]) } by {
+      better_carries_down(standing, sorted[place], sorted[later])
     }
 
     sorted.insert(place, standing)
