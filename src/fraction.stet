@@ -77,12 +77,37 @@ pub fn greatest(values: [Fraction]) -> Fraction {
   values[found]
 }
 
+// A fraction for claims, whose terms have no limit.
+pub spec data Ratio { above: Int, below: Int }
+
+pub spec fn Fraction.ratio(self) -> Ratio {
+  Ratio { above: @numerator.value(), below: @denominator.value() }
+}
+
+pub spec fn Fraction.equals(self, other: Ratio) -> Bool {
+  @numerator.value() * other.below == other.above * @denominator.value()
+}
+
+// Adds as at school, by multiplying across.
+pub spec fn Ratio.plus(self, other: Ratio) -> Ratio {
+  Ratio { above: @above * other.below + other.above * @below, below: @below * other.below }
+}
+
+pub spec fn plain_sum(terms: [Fraction]) -> Ratio {
+  claim result.below > 0
+
+  last = terms.last() else return Ratio { above: 0, below: 1 }
+  plain_sum(terms[..terms.size - 1]).plus(last.ratio())
+}
+
 // Uses the least common denominator. The seasons' denominators are long and nearly the same, so
 // their product would be many times longer.
 pub fn Fraction.add(self, other: Fraction) -> Fraction {
+  claim result.equals(@ratio().plus(other.ratio()))
+
   common = @denominator.gcd(other.denominator)
-  own_scale = quotient(other.denominator, common)
-  other_scale = quotient(@denominator, common)
+  own_scale = exact_quotient(other.denominator, common)
+  other_scale = exact_quotient(@denominator, common)
   Fraction {
     numerator: @numerator.mul(own_scale).add(other.numerator.mul(other_scale)),
     denominator: @denominator.mul(own_scale),
@@ -90,16 +115,30 @@ pub fn Fraction.add(self, other: Fraction) -> Fraction {
 }
 
 pub fn sum(terms: [Fraction]) -> Fraction {
+  claim result.equals(plain_sum(terms))
+
   var total = Fraction(0, 1)
-  for term in terms { total = total.add(term) }
+  for done, term in terms {
+    invariant total.equals(plain_sum(terms[..done]))
+
+    next = total.add(term)
+    proof adding_keeps_equal(total, plain_sum(terms[..done]), term, next)
+    total = next
+  }
+
   total
+}
+
+proof fn adding_keeps_equal(before: Fraction, same: Ratio, term: Fraction, after: Fraction) {
+  require before.equals(same), after.equals(before.ratio().plus(term.ratio()))
+  claim after.equals(same.plus(term.ratio()))
 }
 
 // In lowest terms, as "3/8", or as "3" if it's whole.
 pub fn Fraction.exact_text(self) -> Text {
   common = @numerator.gcd(@denominator)
-  numerator = quotient(@numerator, common)
-  denominator = quotient(@denominator, common)
+  numerator = exact_quotient(@numerator, common)
+  denominator = exact_quotient(@denominator, common)
   if denominator == nat(1) { "{numerator}" } else { "{numerator}/{denominator}" }
 }
 
@@ -150,4 +189,13 @@ fn parse_ratio(text: Str) -> Fraction? {
 
 fn quotient(dividend: Nat, divisor: Nat) -> Nat {
   (dividend.div_rem(divisor) else panic("no divisor here is 0")).quotient
+}
+
+// The library's `gcd` has no proof, so this checks that what it returned is a divisor.
+fn exact_quotient(dividend: Nat, divisor: Nat) -> Nat {
+  claim result.value() * divisor.value() == dividend.value() and divisor.value() > 0
+
+  division = dividend.div_rem(divisor) else panic("no divisor here is 0")
+  if not division.remainder.is_zero() { panic("a common divisor leaves no remainder") }
+  division.quotient
 }

@@ -121,9 +121,13 @@ fn sum(weights: [Nat]) -> Nat {
 }
 
 pub fn Outlook.yearly_turbine(self) -> Fraction {
+  claim result.equals(fraction.plain_sum(@seasons.map(season => season.mean_turbine)))
+
   fraction.sum(@seasons.map(season => season.mean_turbine))
 }
 
 pub fn Outlook.yearly_spill(self) -> Fraction {
+  claim result.equals(fraction.plain_sum(@seasons.map(season => season.mean_spill)))
+
   fraction.sum(@seasons.map(season => season.mean_spill))
 }
