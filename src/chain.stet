@@ -14,7 +14,24 @@ pub data Stage { capacity: Units, irrigation: Units, inflows: List<Units>, relea
 pub data Chain { capacity: Units, stages: List<Stage> }
   where stages.size > 0, stages.all(stage => stage.capacity == capacity)
 
+// Whether this has the plan's seasons, in order, each with the table's own releases.
+pub spec fn Chain.follows(self, plan: Plan, table: ReleaseTable) -> Bool {
+  @capacity == plan.capacity
+    and @stages.size == plan.seasons.size
+    and every season, stage in @stages { stage.follows(plan, table, season) }
+}
+
+spec fn Stage.follows(self, plan: Plan, table: ReleaseTable, season: Int) -> Bool {
+  require 0 <= season < plan.seasons.size
+
+  @inflows == plan.seasons[season].inflows
+    and @irrigation == plan.seasons[season].irrigation
+    and every level, release in @releases { table.asks_for(release, season, level) }
+}
+
 pub fn Chain.new(plan: Plan, table: ReleaseTable) -> Chain {
+  claim result.follows(plan, table)
+
   var stages = List<Stage>()
   for index, season in plan.seasons {
     stages.push(Stage {

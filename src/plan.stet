@@ -18,7 +18,24 @@ pub data ReleaseTable { name: Text, bands: List<Band> }
 // The turbine's release in each season, when the season starts at a level from `low` to `high`.
 pub data Band { low: Units, high: Units, releases: List<Units> } where low <= high
 
+pub spec fn Band.covers(self, level: Int) -> Bool { @low <= level <= @high }
+
+// There's nothing to guess: each level is in just one band, which has a release for each season.
+pub spec fn ReleaseTable.is_complete(self, capacity: Int, season_count: Int) -> Bool {
+  (every band in @bands { band.high <= capacity and band.releases.size == season_count })
+    and every level in 0..=capacity { @bands.count(band => band.covers(level)) == 1 }
+}
+
+// Whether the table asks for this release when the season starts at this level.
+pub spec fn ReleaseTable.asks_for(self, release: Int, season: Int, level: Int) -> Bool {
+  any band in @bands {
+    band.covers(level) and 0 <= season < band.releases.size and band.releases[season] == release
+  }
+}
+
 pub fn ReleaseTable.release(self, season: Size, level: Units) -> Units {
+  claim @asks_for(result, season, level)
+
   band = @bands.first_where(band => band.low <= level <= band.high)
     else panic("a table covers every level")
   band.releases[season]

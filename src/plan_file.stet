@@ -22,6 +22,11 @@ data TableDraft { line: Int, name: Text, rows: List<Row> = [] }
 data Row { line: Int, band: Band }
 
 pub fn parse(text: Str) -> Plan {
+  // A table with a gap, an overlap or a missing release is never accepted.
+  claim if succeeds {
+    every table in result.tables { table.is_complete(result.capacity, result.seasons.size) }
+  }
+
   var draft = Draft {}
   for index, line in text.trim_prefix("\u{feff}").lines() {
     (content, _) = line.cut('#')
@@ -137,8 +142,19 @@ fn SeasonDraft.finish(self) -> Season {
 }
 
 fn TableDraft.finish(self, capacity: Units, season_count: Size) -> ReleaseTable {
+  claim if succeeds { result.is_complete(capacity, season_count) }
+
   var bands = List<Band>(), next_level = 0
   for row in @rows.sorted_by(row => row.band.low) {
+    invariant 0 <= next_level <= capacity + 1
+    invariant every band in bands {
+      band.high < next_level and band.releases.size == season_count
+    }
+
+    invariant every level in 0..=capacity {
+      bands.count(band => band.covers(level)) == Int(level < next_level)
+    }
+
     band = row.band
     if band.high > capacity {
       fail mistake(row.line, "level {band.high} is above the capacity of {capacity}")
