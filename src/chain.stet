@@ -72,20 +72,21 @@ pub fn Stage.advance(self, weights: [Nat]) -> List<Nat> {
   claim total(result) == total(weights) * @inflows.size
 
   // Each weight goes to the levels that the inflows lead to.
-  claim every end in 0..=@capacity { result[end].value() == @arriving(weights, weights.size, end) }
+  claim values(result) == @after(values(weights))
 
+  spec start = values(weights)
   var next = List.filled(weights.size, Nat.zero())
   for level, weight in weights {
     invariant next.size == weights.size
     invariant total(next) == total(weights[..level]) * @inflows.size
-    invariant every end in 0..=@capacity { next[end].value() == @arriving(weights, level, end) }
+    invariant every end in 0..=@capacity { next[end].value() == @arriving(start, level, end) }
 
     if weight.is_zero() { continue }
     for done, inflow in @inflows {
       invariant total(next) == total(weights[..level]) * @inflows.size + weight.value() * done
       invariant every end in 0..=@capacity {
         next[end].value()
-          == @arriving(weights, level, end) + weight.value() * @ways(level, @inflows[..done], end)
+          == @arriving(start, level, end) + weight.value() * @ways(level, @inflows[..done], end)
       }
 
       end_level = @flow(level, inflow).end_level
@@ -98,38 +99,91 @@ pub fn Stage.advance(self, weights: [Nat]) -> List<Nat> {
 
 pub spec fn total(weights: [Nat]) -> Int { weights.sum(weight => weight.value()) }
 
+pub spec fn values(weights: [Nat]) -> [Int] { weights.map(weight => weight.value()) }
+
+// The level that a season ends at, in terms of the plan's numbers alone.
+pub spec fn Stage.end_level(self, level: Int, inflow: Int) -> Int {
+  require 0 <= level <= @capacity
+
+  min(max(level + inflow - @irrigation - @releases[level], 0), @capacity)
+}
+
 // How many of these inflows take the reservoir from `level` to `end`.
 spec fn Stage.ways(self, level: Int, inflows: [Units], end: Int) -> Int {
   require 0 <= level <= @capacity
 
-  inflows.count(inflow => {
-    min(max(level + inflow - @irrigation - @releases[level], 0), @capacity) == end
-  })
+  inflows.count(inflow => @end_level(level, inflow) == end)
 }
 
 // The weight that arrives at `end` from the first `level_count` levels.
-pub spec fn Stage.arriving(self, weights: [Nat], level_count: Int, end: Int) -> Int {
+pub spec fn Stage.arriving(self, weights: [Int], level_count: Int, end: Int) -> Int {
   require 0 <= level_count <= weights.size, weights.size == @capacity + 1
 
   if level_count == 0 { return 0 }
   level = level_count - 1
-  @arriving(weights, level, end) + weights[level].value() * @ways(level, @inflows, end)
+  @arriving(weights, level, end) + weights[level] * @ways(level, @inflows, end)
+}
+
+// The weights at the end of the season.
+pub spec fn Stage.after(self, weights: [Int]) -> [Int] {
+  require weights.size == @capacity + 1
+  claim result.size == weights.size
+
+  range_list(0, weights.size).map(end => @arriving(weights, weights.size, end))
+}
+
+// The weights after the year's first `season_count` seasons.
+pub spec fn Chain.after(self, weights: [Int], season_count: Int) -> [Int] {
+  require weights.size == @capacity + 1, 0 <= season_count <= @stages.size
+  claim result.size == weights.size
+
+  if season_count == 0 { return weights }
+  @stages[season_count - 1].after(@after(weights, season_count - 1))
+}
+
+// How many ways the inflows of those seasons can fall.
+pub spec fn Chain.ways(self, season_count: Int) -> Int {
+  require 0 <= season_count <= @stages.size
+  claim result > 0
+
+  if season_count == 0 { return 1 }
+  @ways(season_count - 1) * @stages[season_count - 1].inflows.size
+}
+
+// What "settled" means: a year leaves the chance of each level exactly as it was.
+pub spec fn Chain.is_settled_at(self, weights: [Int]) -> Bool {
+  weights.size == @capacity + 1 and every level, weight in weights {
+    weight >= 0 and @after(weights, @stages.size)[level] == weight * @ways(@stages.size)
+  }
 }
 
 // The weights after a whole year, given those at the start of its first season.
 pub fn Chain.advance(self, weights: [Nat]) -> List<Nat> {
   require weights.size == @capacity + 1
   claim result.size == weights.size
+  claim values(result) == @after(values(weights), @stages.size)
 
   var current = copy weights
-  for stage in @stages { current = stage.advance(current) }
+  for done, stage in @stages {
+    invariant values(current) == @after(values(weights), done)
+
+    current = stage.advance(current)
+  }
+
   current
 }
 
 // How many ways a year's inflows can fall, which is what a year multiplies the total weight by.
 pub fn Chain.year_count(self) -> Nat {
+  claim result.value() == @ways(@stages.size)
+
   var count = fraction.nat(1)
-  for stage in @stages { count = count.mul(fraction.nat(stage.inflows.size)) }
+  for done, stage in @stages {
+    invariant count.value() == @ways(done)
+
+    count = count.mul(fraction.nat(stage.inflows.size))
+  }
+
   count
 }
 

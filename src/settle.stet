@@ -1,13 +1,20 @@
 // Solves for the settled weights of the levels in one pattern.
 import big { Integer, Nat }
 import parallel
-import ./chain { Chain }
+import ./chain { Chain, values }
 import ./linear
 import ./patterns { Pattern }
+
+// Whether the weights are settled, and just the pattern's levels have any.
+pub spec fn are_weights_of(chain: Chain, pattern: Pattern, candidate: [Int]) -> Bool {
+  chain.is_settled_at(candidate)
+    and every level, weight in candidate { (weight > 0) == pattern.levels.has(level) }
+}
 
 // Returns a weight for each level at the start of the year.
 pub fn weights(chain: Chain, pattern: Pattern) -> List<Nat> {
   claim is_settled(chain, pattern, result)
+  claim are_weights_of(chain, pattern, values(result))
 
   solution = linear.solve(balance_equations(chain, pattern.levels))
   var found = List.filled(chain.capacity + 1, Nat.zero())
@@ -22,6 +29,8 @@ pub fn weights(chain: Chain, pattern: Pattern) -> List<Nat> {
 // Whether just the pattern's levels have weight, and a year leaves their chances exactly as they
 // were. A pattern has only one such set of chances, so nothing else about the solver is trusted.
 pub fn is_settled(chain: Chain, pattern: Pattern, candidate: [Nat]) -> Bool {
+  claim if result { are_weights_of(chain, pattern, values(candidate)) }
+
   if candidate.size != chain.capacity + 1 { return false }
   year_count = chain.year_count()
   List.filled_by(candidate.size, level => level).filter(level => not candidate[level].is_zero())
