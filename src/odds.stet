@@ -1,6 +1,6 @@
 // The long-run odds of one table, season by season.
 import big { Integer, Nat }
-import ./chain { Chain, Stage, total }
+import ./chain { Chain, Stage, total, values }
 import ./fraction { Fraction, nat }
 import ./patterns { Pattern }
 import ./plan { Plan, ReleaseTable }
@@ -21,15 +21,61 @@ pub data SeasonOdds {
   mean_spill: Fraction,
 }
 
+// Whether the year starts at the pattern's settled weights, and each season has the odds that come
+// of what the seasons before it leave.
+pub spec fn Outlook.is_for(self, chain: Chain) -> Bool {
+  start = @start_weights()
+  @seasons.size == chain.stages.size
+    and settle.are_weights_of(chain, @pattern, start)
+    and every index, season in @seasons {
+      season.is_for(chain.stages[index], chain.after(start, index))
+    }
+}
+
+pub spec fn Outlook.start_weights(self) -> [Int] { @seasons[0].weights() }
+
+spec fn SeasonOdds.weights(self) -> [Int] { @start_chances.map(chance => chance.numerator.value()) }
+
+// Whether these are the stage's odds, when its starting levels have these weights.
+spec fn SeasonOdds.is_for(self, stage: Stage, weights: [Int]) -> Bool {
+  weights.size == stage.capacity + 1
+    and @weights() == weights
+    and (every chance in @start_chances { chance.denominator.value() == weights.sum() })
+    and is_mean(@shortage, stage, weights, :shortage)
+    and is_mean(@fields_short, stage, weights, :fields_short)
+    and is_mean(@empty, stage, weights, :empty)
+    and is_mean(@spill, stage, weights, :spill)
+    and is_mean(@mean_turbine, stage, weights, :turbine_units)
+    and is_mean(@mean_spill, stage, weights, :spilled_units)
+}
+
+spec fn is_mean(figure: Fraction, stage: Stage, weights: [Int], measure: Measure) -> Bool {
+  require weights.size == stage.capacity + 1
+
+  figure.numerator.value() == weighted_readings(stage, weights, weights.size, measure)
+    and figure.denominator.value() == weights.sum() * stage.inflows.size
+}
+
 pub fn assess(plan: Plan, table: ReleaseTable) -> TableOdds {
+  claim result.name == table.name
+  claim every outlook in result.outlooks { outlook.is_for(Chain(plan, table)) }
+
   chain = Chain(plan, table)
   outlooks = patterns.find(chain).map(pattern => outlook(chain, pattern))
   TableOdds { name: table.name, outlooks }
 }
 
 fn outlook(chain: Chain, pattern: Pattern) -> Outlook {
+  claim result.pattern == pattern and result.is_for(chain)
+
   var weights = settle.weights(chain, pattern), seasons = List<SeasonOdds>()
-  for stage in chain.stages {
+  spec start = values(weights)
+  for done, stage in chain.stages {
+    invariant seasons.size == done and values(weights) == chain.after(start, done)
+    invariant every index, season in seasons {
+      season.is_for(chain.stages[index], chain.after(start, index))
+    }
+
     seasons.push(season_odds(stage, weights))
     weights = stage.advance(weights)
   }
@@ -38,6 +84,8 @@ fn outlook(chain: Chain, pattern: Pattern) -> Outlook {
 }
 
 fn season_odds(stage: Stage, weights: [Nat]) -> SeasonOdds {
+  claim result.is_for(stage, values(weights))
+
   whole = sum(weights)
   SeasonOdds {
     start_chances: weights.map(weight => Fraction { numerator: weight, denominator: whole }),
@@ -88,12 +136,11 @@ spec fn expected_reading(stage: Stage, level: Int, inflow: Int, measure: Measure
 // The mean reading over the season's inflows, when its starting levels have these weights.
 fn mean(stage: Stage, weights: [Nat], measure: Measure) -> Fraction {
   require weights.size == stage.capacity + 1
-  claim result.numerator.value() == weighted_readings(stage, weights, weights.size, measure)
-  claim result.denominator.value() == total(weights) * stage.inflows.size
+  claim is_mean(result, stage, values(weights), measure)
 
   var numerator = Nat.zero()
   for level, weight in weights {
-    invariant numerator.value() == weighted_readings(stage, weights, level, measure)
+    invariant numerator.value() == weighted_readings(stage, values(weights), level, measure)
 
     readings = stage.inflows.sum(inflow => i128(reading(stage, level, inflow, measure)))
     numerator = numerator.add(weight.mul(Integer.from_i128(readings).magnitude))
@@ -103,13 +150,13 @@ fn mean(stage: Stage, weights: [Nat], measure: Measure) -> Fraction {
 }
 
 // The weighted sum of the readings from the first `level_count` levels.
-spec fn weighted_readings(stage: Stage, weights: [Nat], level_count: Int, measure: Measure) -> Int {
+spec fn weighted_readings(stage: Stage, weights: [Int], level_count: Int, measure: Measure) -> Int {
   require 0 <= level_count <= weights.size, weights.size == stage.capacity + 1
 
   if level_count == 0 { return 0 }
   level = level_count - 1
   readings = stage.inflows.sum(inflow => expected_reading(stage, level, inflow, measure))
-  weighted_readings(stage, weights, level, measure) + weights[level].value() * readings
+  weighted_readings(stage, weights, level, measure) + weights[level] * readings
 }
 
 fn sum(weights: [Nat]) -> Nat {
