@@ -21,6 +21,12 @@ pub data SeasonOdds {
   mean_spill: Fraction,
 }
 
+// Whether there's an outlook for each of the chain's patterns, with the right odds.
+pub spec fn TableOdds.is_for(self, chain: Chain) -> Bool {
+  patterns.are_patterns_of(chain, @outlooks.map(outlook => outlook.pattern))
+    and every outlook in @outlooks { outlook.is_for(chain) }
+}
+
 // Whether the year starts at the pattern's settled weights, and each season has the odds that come
 // of what the seasons before it leave.
 pub spec fn Outlook.is_for(self, chain: Chain) -> Bool {
@@ -58,7 +64,7 @@ spec fn is_mean(figure: Fraction, stage: Stage, weights: [Int], measure: Measure
 
 pub fn assess(plan: Plan, table: ReleaseTable) -> TableOdds {
   claim result.name == table.name
-  claim every outlook in result.outlooks { outlook.is_for(Chain(plan, table)) }
+  claim result.is_for(Chain(plan, table))
 
   chain = Chain(plan, table)
   outlooks = patterns.find(chain).map(pattern => outlook(chain, pattern))

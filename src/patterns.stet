@@ -2,6 +2,7 @@
 // and not on how likely they are. All levels here are those at the start of the year.
 import graph { Graph }
 import ./chain { Chain }
+import ./routes { leads_to }
 import ./water { Units }
 
 // A closed class of the yearly chain. The lists are in rising order.
@@ -17,29 +18,94 @@ pub fn can_search(capacity: Units, season_count: Size) -> Bool {
   i128(capacity + 1) * season_count <= 1 << 30
 }
 
-// Returns every pattern, in order of their lowest levels. There's always at least one.
+// A pattern is known by its lowest level.
+pub spec fn Pattern.home(self) -> Int { @levels[0] }
+
+// How many of the patterns a year that starts at `level` can lead to.
+pub spec fn ending_count(chain: Chain, patterns: [Pattern], level: Int) -> Int {
+  patterns.count(pattern => leads_to(chain, level, pattern.home()))
+}
+
+// No pattern is missed, since every level leads to one. None is listed twice, since a pattern's own
+// levels lead to no other. And each has just the starts that lead to it.
+pub spec fn are_patterns_of(chain: Chain, patterns: [Pattern]) -> Bool {
+  (every level in 0..=chain.capacity { ending_count(chain, patterns, level) > 0 })
+    and every pattern in patterns { pattern.is_among(chain, patterns) }
+}
+
+pub spec fn Pattern.is_among(self, chain: Chain, patterns: [Pattern]) -> Bool {
+  (every level in @levels { 0 <= level <= chain.capacity and @certain_starts.has(level) })
+    and every level in 0..=chain.capacity {
+      is_start = leads_to(chain, level, @home())
+      endings = ending_count(chain, patterns, level)
+      @certain_starts.has(level) == (is_start and endings == 1)
+        and @possible_starts.has(level) == (is_start and endings > 1)
+    }
+}
+
+// Returns every pattern, in order of their lowest levels. There's always at least one. The graph's
+// searches only propose, and what they find is checked against the chain itself.
 pub fn find(chain: Chain) -> List<Pattern> {
+  claim are_patterns_of(chain, result)
+
   level_count = chain.capacity + 1
   moves = season_moves(chain)
   moves_back = moves.reversed()
-  classes = closed_classes(moves)
-  starts = classes.map(nodes => {
-    // allow(slow-guard): the search visits each of these nodes anyway.
-    is_reached = moves_back.reached(nodes)
-    List.filled_by(level_count, level => level).filter(level => is_reached[level])
+  classes = closed_classes(moves).map(nodes => nodes.filter(node => node < level_count))
+  starts = classes.map(class => starts_leading_to(chain, moves_back, class[0]))
+  ending_counts = List.filled_by(level_count, level => starts.count(is_start => is_start[level]))
+  if ending_counts.has(0) { panic("every level leads to a pattern") }
+
+  found = List.filled_by(classes.size, index => {
+    years = period(moves, classes[index][0]) / chain.stages.size
+    with_starts(classes[index], years, starts[index], ending_counts)
   })
 
-  var ending_counts = List.filled(level_count, 0)
-  for levels in starts {
-    for level in levels { ending_counts[level] += 1 }
+  prove every level in 0..level_count { ending_counts[level] == ending_count(chain, found, level) }
+  prove every index in 0..found.size { found[index].is_among(chain, found) }
+  found
+}
+
+// For each level, `is_start` says whether it leads to this pattern, and `ending_counts` to how
+// many.
+fn with_starts(levels: [Int], years: Int, is_start: [Bool], ending_counts: [Int]) -> Pattern {
+  require is_start.size == ending_counts.size
+  claim result.levels == levels
+  claim every level in levels {
+    0 <= level < is_start.size and result.certain_starts.has(level)
   }
 
-  List.filled_by(classes.size, index => Pattern {
-    levels: classes[index].filter(node => node < level_count),
-    period: period(moves, classes[index][0]) / chain.stages.size,
-    certain_starts: starts[index].filter(level => ending_counts[level] == 1),
-    possible_starts: starts[index].filter(level => ending_counts[level] > 1),
-  })
+  claim every level in 0..is_start.size {
+    result.certain_starts.has(level) == (is_start[level] and ending_counts[level] == 1)
+      and result.possible_starts.has(level) == (is_start[level] and ending_counts[level] > 1)
+  }
+
+  if not levels.all(level => is_start[level] and ending_counts[level] == 1) {
+    panic("a pattern's levels lead to it, and to no other")
+  }
+
+  starts = List.filled_by(is_start.size, level => level).filter(level => is_start[level])
+  certain_starts = starts.filter(level => ending_counts[level] == 1)
+  possible_starts = starts.filter(level => ending_counts[level] > 1)
+  prove every level in 0..is_start.size {
+    certain_starts.has(level) == (is_start[level] and ending_counts[level] == 1)
+  }
+
+  Pattern { levels, period: years, certain_starts, possible_starts }
+}
+
+// For each level, whether it leads to `goal`.
+fn starts_leading_to(chain: Chain, moves_back: Graph, goal: Int) -> List<Bool> {
+  claim result.size == chain.capacity + 1
+  claim every level, is_start in result { is_start == leads_to(chain, level, goal) }
+
+  level_count = chain.capacity + 1
+  var places: routes.Places = List.filled(chain.stages.size, List<Size?>.filled(level_count, none))
+  for place, node in moves_back.reachable([goal]) {
+    places[Int(node) / level_count][Int(node) % level_count] = place
+  }
+
+  routes.checked_starts(chain, goal, places) else panic("the search's answer is wrong")
 }
 
 // A graph with a node for each season and level, numbered so that the first season's nodes are
