@@ -109,7 +109,7 @@ pub spec fn Stage.end_level(self, level: Int, inflow: Int) -> Int {
 }
 
 // How many of these inflows take the reservoir from `level` to `end`.
-spec fn Stage.ways(self, level: Int, inflows: [Units], end: Int) -> Int {
+pub spec fn Stage.ways(self, level: Int, inflows: [Units], end: Int) -> Int {
   require 0 <= level <= @capacity
 
   inflows.count(inflow => @end_level(level, inflow) == end)
@@ -154,6 +154,26 @@ pub spec fn Chain.ways(self, season_count: Int) -> Int {
 pub spec fn Chain.is_settled_at(self, weights: [Int]) -> Bool {
   weights.size == @capacity + 1 and every level, weight in weights {
     weight >= 0 and @after(weights, @stages.size)[level] == weight * @ways(@stages.size)
+  }
+}
+
+pub spec data Weights { by_level: List<Int> }
+
+// Whether the levels can be settled at two different sets of chances. Settled chances last for
+// good, so the long run then depends on how it began.
+pub spec fn Chain.depends_on_start(self) -> Bool {
+  any a: Weights {
+    any b: Weights {
+      @is_settled_at(a.by_level)
+        and @is_settled_at(b.by_level)
+        and not are_in_proportion(a.by_level, b.by_level)
+    }
+  }
+}
+
+pub spec fn are_in_proportion(a: [Int], b: [Int]) -> Bool {
+  a.size == b.size and every i in 0..a.size {
+    every j in 0..a.size { a[i] * b[j] == b[i] * a[j] }
   }
 }
 

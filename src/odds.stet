@@ -1,10 +1,14 @@
 // The long-run odds of one table, season by season.
+part proofs/odds
+
 import big { Integer, Nat }
-import ./chain { Chain, Stage, total, values }
+import ./chain { Chain, Stage, Weights, are_in_proportion, total, values }
 import ./fraction { Fraction, nat }
 import ./patterns { Pattern }
 import ./plan { Plan, ReleaseTable }
+import ./routes { Steps, arrives, leads_to }
 import ./settle
+import ./uniqueness
 import ./water { Units }
 
 // A table has one outlook for each pattern that it can settle into.
@@ -25,6 +29,25 @@ pub data SeasonOdds {
 pub spec fn TableOdds.is_for(self, chain: Chain) -> Bool {
   patterns.are_patterns_of(chain, @outlooks.map(outlook => outlook.pattern))
     and every outlook in @outlooks { outlook.is_for(chain) }
+}
+
+// Whether each level's weight is what some outlook gives it, once that's scaled to agree with
+// `weights` at its pattern's lowest level. The level is a start that leads to that pattern.
+pub spec fn TableOdds.blends_to(self, weights: [Int]) -> Bool {
+  every level in 0..weights.size {
+    any outlook in @outlooks { outlook.accounts_for(weights, level) }
+  }
+}
+
+spec fn Outlook.accounts_for(self, weights: [Int], level: Int) -> Bool {
+  own = @start_weights()
+  home = @pattern.home()
+  own.size == weights.size
+    and 0 <= home < own.size
+    and 0 <= level < own.size
+    and own[home] > 0
+    and (@pattern.certain_starts.has(level) or @pattern.possible_starts.has(level))
+    and weights[level] * own[home] == own[level] * weights[home]
 }
 
 // Whether the year starts at the pattern's settled weights, and each season has the odds that come
@@ -66,9 +89,20 @@ pub fn assess(plan: Plan, table: ReleaseTable) -> TableOdds {
   claim result.name == table.name
   claim result.is_for(Chain(plan, table))
 
+  // There are several outlooks if the long run depends on the starting level, and only then.
+  claim (result.outlooks.size > 1) == Chain(plan, table).depends_on_start()
+
+  // The levels can't settle in any other way than as a blend of the outlooks.
+  claim every other: Weights {
+    if Chain(plan, table).is_settled_at(other.by_level) { result.blends_to(other.by_level) }
+  }
+
   chain = Chain(plan, table)
   outlooks = patterns.find(chain).map(pattern => outlook(chain, pattern))
-  TableOdds { name: table.name, outlooks }
+  found = TableOdds { name: table.name, outlooks }
+  proof no_outlook_is_missed(chain, found)
+  proof several_if_start_matters(chain, found)
+  found
 }
 
 fn outlook(chain: Chain, pattern: Pattern) -> Outlook {
