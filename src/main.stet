@@ -4,7 +4,6 @@
 import cli
 import io
 import system
-import ./odds
 import ./patterns
 import ./plan { Plan }
 import ./plan_file
@@ -51,7 +50,7 @@ fn check_size(plan: Plan) {
 fn run(options: Options) {
   plan = read_plan(options.plan)
   check_size(plan)
-  ranked = ranking.rank(plan.tables.map(table => odds.assess(plan, table)), plan.shortage_limit)
+  ranked = ranking.rank_plan(plan)
   style = report.Style { is_exact: options.exact, shows_levels: options.levels }
   io.with_stdout(printer => printer(report.text(plan, ranked, style))) catch e {
     fail Failure.write_failed("the output is incomplete: {e.text()}")

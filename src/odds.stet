@@ -25,15 +25,31 @@ pub data SeasonOdds {
   mean_spill: Fraction,
 }
 
+// All that's claimed of a table's odds, in terms of the plan itself.
+pub spec fn TableOdds.are_odds_of(self, plan: Plan, table: ReleaseTable) -> Bool {
+  opaque
+  @name == table.name and any chain: Chain {
+    chain.follows(plan, table) and @is_for(chain) and @misses_nothing(chain)
+  }
+}
+
+// There are several outlooks if the long run depends on the starting level, and only then. And the
+// levels can't settle in any other way than as a blend of the outlooks.
+spec fn TableOdds.misses_nothing(self, chain: Chain) -> Bool {
+  (@outlooks.size > 1) == chain.depends_on_start() and every other: Weights {
+    if chain.is_settled_at(other.by_level) { @blends_to(other.by_level) }
+  }
+}
+
 // Whether there's an outlook for each of the chain's patterns, with the right odds.
-pub spec fn TableOdds.is_for(self, chain: Chain) -> Bool {
+spec fn TableOdds.is_for(self, chain: Chain) -> Bool {
   patterns.are_patterns_of(chain, @outlooks.map(outlook => outlook.pattern))
     and every outlook in @outlooks { outlook.is_for(chain) }
 }
 
 // Whether each level's weight is what some outlook gives it, once that's scaled to agree with
 // `weights` at its pattern's lowest level. The level is a start that leads to that pattern.
-pub spec fn TableOdds.blends_to(self, weights: [Int]) -> Bool {
+spec fn TableOdds.blends_to(self, weights: [Int]) -> Bool {
   every level in 0..weights.size {
     any outlook in @outlooks { outlook.accounts_for(weights, level) }
   }
@@ -52,7 +68,7 @@ spec fn Outlook.accounts_for(self, weights: [Int], level: Int) -> Bool {
 
 // Whether the year starts at the pattern's settled weights, and each season has the odds that come
 // of what the seasons before it leave.
-pub spec fn Outlook.is_for(self, chain: Chain) -> Bool {
+spec fn Outlook.is_for(self, chain: Chain) -> Bool {
   start = @start_weights()
   @seasons.size == chain.stages.size
     and settle.are_weights_of(chain, @pattern, start)
@@ -61,7 +77,7 @@ pub spec fn Outlook.is_for(self, chain: Chain) -> Bool {
     }
 }
 
-pub spec fn Outlook.start_weights(self) -> [Int] { @seasons[0].weights() }
+spec fn Outlook.start_weights(self) -> [Int] { @seasons[0].weights() }
 
 spec fn SeasonOdds.weights(self) -> [Int] { @start_chances.map(chance => chance.numerator.value()) }
 
@@ -86,22 +102,14 @@ spec fn is_mean(figure: Fraction, stage: Stage, weights: [Int], measure: Measure
 }
 
 pub fn assess(plan: Plan, table: ReleaseTable) -> TableOdds {
-  claim result.name == table.name
-  claim result.is_for(Chain(plan, table))
-
-  // There are several outlooks if the long run depends on the starting level, and only then.
-  claim (result.outlooks.size > 1) == Chain(plan, table).depends_on_start()
-
-  // The levels can't settle in any other way than as a blend of the outlooks.
-  claim every other: Weights {
-    if Chain(plan, table).is_settled_at(other.by_level) { result.blends_to(other.by_level) }
-  }
+  claim result.are_odds_of(plan, table)
 
   chain = Chain(plan, table)
   outlooks = patterns.find(chain).map(pattern => outlook(chain, pattern))
   found = TableOdds { name: table.name, outlooks }
   proof no_outlook_is_missed(chain, found)
   proof several_if_start_matters(chain, found)
+  prove chain.follows(plan, table) and found.is_for(chain) and found.misses_nothing(chain)
   found
 }
 

@@ -1,6 +1,7 @@
 // Ranks the tables, and decides which one to recommend.
 import ./fraction { Fraction, at_most }
 import ./odds { TableOdds }
+import ./plan { Plan }
 
 // A table, judged on each count by the worst of the patterns that it can settle into.
 pub data Standing {
@@ -15,6 +16,7 @@ pub data Standing {
 pub data Ranking { standings: List<Standing>, recommended: Text? }
 
 spec fn never_breaks(table: TableOdds, limit: Fraction) -> Bool {
+  opaque
   every outlook in table.outlooks {
     every season in outlook.seasons { at_most(season.shortage, limit) }
   }
@@ -49,6 +51,30 @@ spec fn is_in_order(standings: [Standing]) -> Bool {
   every lower in 0..standings.size {
     every upper in 0..lower { not is_better(standings[lower], standings[upper]) }
   }
+}
+
+// Works out the odds of each of the plan's tables, and ranks them under the plan's limit.
+pub fn rank_plan(plan: Plan) -> Ranking {
+  // Each table is there once, with its own odds.
+  claim result.standings.size == plan.tables.size
+  claim every table in plan.tables {
+    any standing in result.standings { standing.odds.are_odds_of(plan, table) }
+  }
+
+  // They're judged by the plan's limit, and listed best first.
+  claim every standing in result.standings { standing == judge(standing.odds, plan.shortage_limit) }
+  claim is_in_order(result.standings)
+
+  // What's recommended is one of the plan's tables, and its own odds keep the plan's limit.
+  claim (result.recommended is not none) == result.standings.any(standing => standing.keeps_limit)
+  claim if result.recommended is some(name) {
+    first = result.standings[0].odds
+    first.name == name
+      and never_breaks(first, plan.shortage_limit)
+      and any table in plan.tables { first.are_odds_of(plan, table) }
+  }
+
+  rank(plan.tables.map(table => odds.assess(plan, table)), plan.shortage_limit)
 }
 
 pub fn rank(tables: [TableOdds], limit: Fraction) -> Ranking {

@@ -4,8 +4,7 @@ import ./samples { plan_of }
 
 // The tables' names in order, and then the recommendation. The limit is 25%.
 fn verdict(text: Str) -> Text {
-  plan = plan_of(text)
-  ranking = rank(plan.tables.map(table => odds.assess(plan, table)), plan.shortage_limit)
+  ranking = rank_plan(plan_of(text))
   names = ranking.standings.map(standing => standing.odds.name).join(" ")
   "{names} -> {ranking.recommended else "none"}"
 }
