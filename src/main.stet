@@ -24,6 +24,8 @@ Options is cli.Cli { plan as "PLAN" }
 type Failure = bad_plan(Text) | read_failed(Text) | write_failed(Text)
 
 fn read_plan(file: cli.FileOrDash) -> Plan {
+  claim if succeeds { plan_file.parse returned result }
+
   bytes = io.reader_or_stdin(file.path()).read_all() catch e { fail Failure.read_failed("{e}") }
   text = bytes.utf8() else fail Failure.bad_plan("the plan isn't UTF-8 text")
   plan_file.parse(text) catch mistake {
@@ -48,6 +50,13 @@ fn check_size(plan: Plan) {
 }
 
 fn run(options: Options) {
+  // What's printed is the report on the ranking of the plan that was read, and nothing else.
+  claim before ranking.rank_plan(plan) { read_plan returned plan }
+  claim before report.text(plan, ranked, _) { ranking.rank_plan(plan) returned ranked }
+  claim if succeeds {
+    any report.text returned text { io.printed() == text.bytes }
+  }
+
   plan = read_plan(options.plan)
   check_size(plan)
   ranked = ranking.rank_plan(plan)

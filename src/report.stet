@@ -16,12 +16,53 @@ fn Style.amount(self, value: Fraction) -> Text {
   if @is_exact { value.exact_text() } else { value.decimal_text() }
 }
 
+// How the section on a table with several patterns has to begin.
+spec fn warning(name: Str) -> [u8] {
+  "Table ".bytes + name.bytes + "\n  The long-run pattern depends on the starting level. ".bytes
+}
+
+spec fn last_line(recommended: Text?) -> [u8] {
+  name = recommended
+    else return "No table is recommended, because every one breaks the shortage limit.\n".bytes
+  "Recommended: ".bytes + name.bytes + "\n".bytes
+}
+
 pub fn text(plan: Plan, ranked: Ranking, style: Style) -> Text {
+  // If a table's long-run pattern depends on the starting level, the report says so.
+  claim every standing in ranked.standings {
+    if standing.odds.outlooks.size > 1 { result.bytes.contains(warning(standing.odds.name)) }
+  }
+
+  // The advice is the ranking's.
+  claim result.bytes.ends_with(last_line(ranked.recommended))
+
   var sections: List<Text> = [introduction(plan, style)]
   for standing in ranked.standings { sections.push(table_section(plan, standing, style)) }
   sections.push(ranking_section(ranked, style))
   sections.push(conclusion(ranked))
+  prove every index, standing in ranked.standings {
+    if standing.odds.outlooks.size > 1 { sections.join("\n").contains(warning(standing.odds.name)) }
+  } by {
+    joining_keeps_start(sections, index + 1, warning(standing.odds.name))
+  }
+
   sections.join("\n")
+}
+
+proof fn joining_keeps_start(sections: [Text], index: Int, start: [u8]) {
+  require 0 <= index < sections.size, sections[index].bytes.starts_with(start)
+  claim sections.join("\n").contains(start)
+
+  if sections.size > 1 {
+    earlier = sections[..sections.size - 1]
+    if index < earlier.size {
+      joining_keeps_start(earlier, index, start)
+    } else {
+      prove appears_at(sections.join("\n"), start, earlier.join("\n").size + 1)
+    }
+  } else {
+    prove appears_at(sections.join("\n"), start, 0)
+  }
 }
 
 fn introduction(plan: Plan, style: Style) -> Text {
@@ -37,6 +78,8 @@ fn introduction(plan: Plan, style: Style) -> Text {
 }
 
 fn table_section(plan: Plan, standing: Standing, style: Style) -> Text {
+  claim if standing.odds.outlooks.size > 1 { result.bytes.starts_with(warning(standing.odds.name)) }
+
   outlooks = standing.odds.outlooks
   var section = "Table {standing.odds.name}\n"
   if outlooks.size > 1 {
@@ -140,6 +183,8 @@ fn ranking_section(ranked: Ranking, style: Style) -> Text {
 }
 
 fn conclusion(ranked: Ranking) -> Text {
+  claim result.bytes == last_line(ranked.recommended)
+
   name = ranked.recommended
     else return "No table is recommended, because every one breaks the shortage limit.\n"
   "Recommended: {name}\n"
