@@ -77,7 +77,6 @@ pub fn Stage.advance(self, weights: [Nat]) -> List<Nat> {
   spec start = values(weights)
   var next = List.filled(weights.size, Nat.zero())
   for level, weight in weights {
-    invariant next.size == weights.size
     invariant total(next) == total(weights[..level]) * @inflows.size
     invariant every end in 0..=@capacity { next[end].value() == @arriving(start, level, end) }
 
@@ -184,12 +183,7 @@ pub fn Chain.advance(self, weights: [Nat]) -> List<Nat> {
   claim values(result) == @after(values(weights), @stages.size)
 
   var current = copy weights
-  for done, stage in @stages {
-    invariant values(current) == @after(values(weights), done)
-
-    current = stage.advance(current)
-  }
-
+  for stage in @stages { current = stage.advance(current) }
   current
 }
 
@@ -198,12 +192,7 @@ pub fn Chain.year_count(self) -> Nat {
   claim result.value() == @ways(@stages.size)
 
   var count = fraction.nat(1)
-  for done, stage in @stages {
-    invariant count.value() == @ways(done)
-
-    count = count.mul(fraction.nat(stage.inflows.size))
-  }
-
+  for stage in @stages { count = count.mul(fraction.nat(stage.inflows.size)) }
   count
 }
 

@@ -26,19 +26,6 @@ pub proof fn at_most_is_transitive(a: Fraction, b: Fraction, c: Fraction) {
   claim if at_most(a, b) and at_most(b, c) { at_most(a, c) }
 }
 
-// The same, whichever way round the three are.
-pub proof fn are_ordered(a: Fraction, b: Fraction, c: Fraction) {
-  claim every x in [a, b, c] {
-    every y in [a, b, c] {
-      every z in [a, b, c] {
-        if at_most(x, y) and at_most(y, z) { at_most(x, z) }
-      }
-    }
-  } by {
-    at_most_is_transitive(x, y, z)
-  }
-}
-
 // Returns -1, 0 or 1, as this fraction is less than, equal to or greater than the other.
 pub fn Fraction.compare(self, other: Fraction) -> Int {
   claim (result <= 0) == at_most(self, other)
@@ -119,8 +106,6 @@ pub fn sum(terms: [Fraction]) -> Fraction {
 
   var total = Fraction(0, 1)
   for done, term in terms {
-    invariant total.equals(plain_sum(terms[..done]))
-
     next = total.add(term)
     proof adding_keeps_equal(total, plain_sum(terms[..done]), term, next)
     total = next

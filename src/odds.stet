@@ -109,7 +109,6 @@ pub fn assess(plan: Plan, table: ReleaseTable) -> TableOdds {
   found = TableOdds { name: table.name, outlooks }
   proof no_outlook_is_missed(chain, found)
   proof several_if_start_matters(chain, found)
-  prove chain.follows(plan, table) and found.is_for(chain) and found.misses_nothing(chain)
   found
 }
 

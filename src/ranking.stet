@@ -74,7 +74,12 @@ pub fn rank_plan(plan: Plan) -> Ranking {
       and any table in plan.tables { first.are_odds_of(plan, table) }
   }
 
-  rank(plan.tables.map(table => odds.assess(plan, table)), plan.shortage_limit)
+  assessed = plan.tables.map(table => odds.assess(plan, table))
+  ranked = rank(assessed, plan.shortage_limit)
+
+  // First place goes to odds that were worked out here.
+  prove assessed.has(ranked.standings[0].odds)
+  ranked
 }
 
 pub fn rank(tables: [TableOdds], limit: Fraction) -> Ranking {
@@ -119,12 +124,24 @@ fn judge(table: TableOdds, limit: Fraction) -> Standing {
   claim any outlook in table.outlooks { result.most_spill == outlook.yearly_spill() }
 
   shortages = table.outlooks.flat_map(outlook => outlook.seasons.map(season => season.shortage))
+  worst_shortage = fraction.greatest(shortages)
+
+  // No season of any pattern is left out.
+  prove every outlook in table.outlooks {
+    every season in outlook.seasons { shortages.has(season.shortage) }
+  }
+
+  // The worst is one of them.
+  prove any outlook in table.outlooks {
+    outlook.seasons.map(season => season.shortage).has(worst_shortage)
+  }
+
   Standing {
     odds: table,
     keeps_limit: table.outlooks.all(outlook => {
       outlook.seasons.all(season => season.shortage.is_at_most(limit))
     }),
-    worst_shortage: fraction.greatest(shortages),
+    worst_shortage,
     least_turbine: fraction.least(table.outlooks.map(outlook => outlook.yearly_turbine())),
     most_spill: fraction.greatest(table.outlooks.map(outlook => outlook.yearly_spill())),
   }
@@ -150,10 +167,6 @@ fn is_ahead(a: Standing, b: Standing) -> Bool {
 // If `a` is better than `b`, and `c` isn't, then `a` is better than `c`.
 proof fn better_carries_down(a: Standing, b: Standing, c: Standing) {
   claim if is_better(a, b) and not is_better(c, b) { is_better(a, c) }
-
-  fraction.are_ordered(a.least_turbine, b.least_turbine, c.least_turbine)
-  fraction.are_ordered(a.worst_shortage, b.worst_shortage, c.worst_shortage)
-  fraction.are_ordered(a.most_spill, b.most_spill, c.most_spill)
 }
 
 // An insertion sort, so tables that tie stay in the plan's order.

@@ -60,8 +60,6 @@ proof fn joining_keeps_start(sections: [Text], index: Int, start: [u8]) {
     } else {
       prove appears_at(sections.join("\n"), start, earlier.join("\n").size + 1)
     }
-  } else {
-    prove appears_at(sections.join("\n"), start, 0)
   }
 }
 

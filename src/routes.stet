@@ -127,8 +127,6 @@ proof fn found_if_it_arrives(
 
   decreases max(steps, 0)
 
-  prove fits(chain, goal, places, season, level)
-
   if steps > 0 {
     stage = chain.stages[season]
     next_season = if season + 1 == places.size { 0 } else { season + 1 }

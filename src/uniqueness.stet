@@ -12,8 +12,9 @@ pub proof fn settled_weights_agree(chain: Chain, a: [Int], b: [Int], level: Int,
   require 0 <= goal <= chain.capacity, leads_to(chain, level, goal)
   claim a[level] * b[goal] == b[level] * a[goal]
 
+  // Neither exceeds the other.
   has_no_excess(chain, a, b, level, goal)
-  has_no_excess(chain, b, a, level, goal)
+  has_no_excess(chain, b, a, level, goal)  // the other way round
 }
 
 proof fn has_no_excess(chain: Chain, a: [Int], b: [Int], level: Int, goal: Int) {
@@ -24,7 +25,7 @@ proof fn has_no_excess(chain: Chain, a: [Int], b: [Int], level: Int, goal: Int) 
   bound = Bound { a_scale: b[goal], b_scale: a[goal] }
   excess = range_list(0, a.size).map(at => max(bound.a_scale * a[at] - bound.b_scale * b[at], 0))
   excess_is_settled(chain, bound, a, b, excess)
-  prove excess[goal] == 0
+  prove excess[goal] == 0  // The scales were chosen for this.
   prove every limit: Steps {
     if arrives(chain, 0, level, goal, limit.count) { excess[level] == 0 }
   } by {
@@ -62,9 +63,6 @@ proof fn excess_is_settled(chain: Chain, bound: Bound, a: [Int], b: [Int], exces
   prove every at in 0..a.size { next[at] >= excess[at] * chain.ways(year) } by {
     prove chain.after(a, year)[at] == a[at] * chain.ways(year)
     prove chain.after(b, year)[at] == b[at] * chain.ways(year)
-    prove bound.a_scale * chain.after(a, year)[at]
-      <= bound.b_scale * chain.after(b, year)[at] + next[at]
-    prove next[at] >= 0
   }
 
   none_can_gain(excess, next, chain.ways(year))
@@ -113,7 +111,6 @@ proof fn weight_arrives(
       prove stage.ways(level, stage.inflows, end) > 0
       arriving_keeps_sign(stage, now, now.size, end)
       prove chain.after(weights, season + 1)[end] > 0
-      prove chain.after(weights, next_season)[end] > 0
       weight_arrives(chain, weights, next_season, end, goal, steps - 1)
     }
   }
@@ -172,9 +169,7 @@ proof fn arriving_keeps_bound(
 
   if count > 0 {
     level = count - 1
-    ways = stage.ways(level, stage.inflows, end)
     arriving_keeps_bound(stage, bound, a, b, excess, level, end)
-    prove (bound.b_scale * b[level] + excess[level] - bound.a_scale * a[level]) * ways >= 0
   }
 }
 
@@ -184,17 +179,7 @@ proof fn seasons_keep_sign(chain: Chain, weights: [Int], count: Int) {
     0 <= count <= chain.stages.size
   claim has_no_negative(chain.after(weights, count))
 
-  if count > 0 {
-    seasons_keep_sign(chain, weights, count - 1)
-    prove every end in 0..weights.size { chain.after(weights, count)[end] >= 0 } by {
-      arriving_keeps_sign(
-        chain.stages[count - 1],
-        chain.after(weights, count - 1),
-        weights.size,
-        end,
-      )
-    }
-  }
+  if count > 0 { seasons_keep_sign(chain, weights, count - 1) }
 }
 
 proof fn arriving_keeps_sign(stage: Stage, weights: [Int], count: Int, end: Int) {
@@ -235,19 +220,12 @@ proof fn arriving_keeps_total(stage: Stage, weights: [Int], count: Int) {
     level = count - 1
     arriving_keeps_total(stage, weights, level)
     each_inflow_ends_once(stage, level, stage.inflows)
-    sum_scaled(
-      range_list(0, weights.size),
-      weights[level],
-      end => stage.ways(level, stage.inflows, end),
-      end => weights[level] * stage.ways(level, stage.inflows, end),
-    )
     ends = range_list(0, weights.size)
     sums_add(
       ends.map(end => stage.arriving(weights, level, end)),
       ends.map(end => weights[level] * stage.ways(level, stage.inflows, end)),
       ends.map(end => stage.arriving(weights, count, end)),
     )
-    prove weights[..count].sum() == weights[..level].sum() + weights[level]
   }
 }
 

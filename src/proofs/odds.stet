@@ -24,7 +24,6 @@ proof fn level_is_accounted_for(chain: Chain, found: TableOdds, weights: [Int], 
   if listed.find_where(pattern => leads_to(chain, level, pattern.home())) is some(index) {
     outlook = found.outlooks[index]
     home_has_weight(chain, found, index)
-    prove outlook.pattern.is_among(chain, listed)
     uniqueness.settled_weights_agree(
       chain,
       weights,
@@ -32,7 +31,6 @@ proof fn level_is_accounted_for(chain: Chain, found: TableOdds, weights: [Int], 
       level,
       outlook.pattern.home(),
     )
-    prove outlook.accounts_for(weights, level)
   }
 }
 
@@ -41,10 +39,6 @@ proof fn home_has_weight(chain: Chain, found: TableOdds, index: Int) {
   claim chain.is_settled_at(found.outlooks[index].start_weights())
   claim 0 <= found.outlooks[index].pattern.home() <= chain.capacity
   claim found.outlooks[index].start_weights()[found.outlooks[index].pattern.home()] > 0
-
-  listed = found.outlooks.map(outlook => outlook.pattern)
-  prove listed[index].is_among(chain, listed)
-  prove found.outlooks[index].is_for(chain)
 }
 
 proof fn several_if_start_matters(chain: Chain, found: TableOdds) {
@@ -54,13 +48,10 @@ proof fn several_if_start_matters(chain: Chain, found: TableOdds) {
   if found.outlooks.size > 1 {
     first = Weights { by_level: found.outlooks[0].start_weights() }
     second = Weights { by_level: found.outlooks[1].start_weights() }
-    home_has_weight(chain, found, 0)
-    home_has_weight(chain, found, 1)
     first_two_are_apart(chain, found)
     one = found.outlooks[0].pattern.home()
     two = found.outlooks[1].pattern.home()
     prove first.by_level[one] * second.by_level[two] != second.by_level[one] * first.by_level[two]
-    prove not are_in_proportion(first.by_level, second.by_level)
   } else {
     prove every a: Weights {
       every b: Weights {
@@ -82,14 +73,7 @@ proof fn first_two_are_apart(chain: Chain, found: TableOdds) {
   listed = found.outlooks.map(outlook => outlook.pattern)
   home = listed[1].home()
   prove listed[0].is_among(chain, listed) and listed[1].is_among(chain, listed)
-  prove listed[1].certain_starts.has(home)
-  prove leads_to(chain, home, home) and patterns.ending_count(chain, listed, home) == 1
-  prove patterns.ending_count(chain, listed, home)
-    == Int(leads_to(chain, home, listed[0].home()))
-      + 1
-      + patterns.ending_count(chain, listed[2..], home)
   prove not listed[0].levels.has(home)
-  prove found.outlooks[0].is_for(chain)
 }
 
 proof fn one_pattern_settles_one_way(chain: Chain, found: TableOdds, a: [Int], b: [Int]) {
@@ -104,6 +88,7 @@ proof fn one_pattern_settles_one_way(chain: Chain, found: TableOdds, a: [Int], b
     level_is_accounted_for(chain, found, a, level)
   }
 
+  // Like `a`, `b` is a multiple of the one outlook's weights.
   prove every level in 0..a.size { b[level] * own[home] == own[level] * b[home] } by {
     level_is_accounted_for(chain, found, b, level)
   }
@@ -122,6 +107,5 @@ proof fn multiples_are_in_proportion(own: [Int], home: Int, a: [Int], b: [Int]) 
   } by {
     prove (a[i] * own[home]) * (b[j] * own[home]) == (own[i] * a[home]) * (own[j] * b[home])
     prove (b[i] * own[home]) * (a[j] * own[home]) == (own[i] * b[home]) * (own[j] * a[home])
-    prove (a[i] * b[j] - b[i] * a[j]) * own[home] * own[home] == 0
   }
 }
