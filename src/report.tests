@@ -1,0 +1,83 @@
+// Reads each table's section back, and compares it with the odds. main.tests has the exact layout.
+import ./samples { SmallPlan, plan_of }
+
+// The levels in a text such as "levels 0-2, 4."
+fn named_levels(phrase: Str) -> List<Int> {
+  phrase.words().list().flat_map(word => {
+    (first, rest) = word.trim_chars(ascii_set(",.")).cut('-')
+    low = first.to_int() else return []
+    high = (rest else first).to_int() else panic("a range ends with a number")
+    List.filled_by(high - low + 1, offset => low + offset)
+  })
+}
+
+// The rest of the line on which `start` is, or "" if there's none.
+fn rest_of_line(section: Str, start: Str) -> Str { (section.cut_text(start).1 else "").cut('\n').0 }
+
+// The rows under the heading that ends with `last_word`, with single spaces.
+fn rows_under(section: Str, last_word: Str) -> List<Text> {
+  rows = (section.cut_text("{last_word}\n").1 else "").cut_text("\n\n").0
+  rows.lines().map(row => row.words().list().join(" "))
+}
+
+fn exactly(values: [Fraction]) -> Text { values.map(value => value.exact_text()).join(" ") }
+
+fn expect_outlook(section: Str, plan: Plan, outlook: Outlook) {
+  pattern = outlook.pattern
+  expect named_levels(rest_of_line(section, "ears come to start at ")) == pattern.levels
+  expect rest_of_line(section, "The level follows a ").cut('-').0
+    == if pattern.period > 1 { "{pattern.period}" } else { "" }
+
+  season_rows = rows_under(section, "Spilled")
+  expect season_rows.size == plan.seasons.size
+  for index, season in outlook.seasons {
+    chances = exactly([season.shortage, season.fields_short, season.empty, season.spill])
+    means = exactly([season.mean_turbine, season.mean_spill])
+    mark = if season.shortage.compare(plan.shortage_limit) > 0 { " over the limit" } else { "" }
+    expect season_rows[index] == "{plan.seasons[index].name} {chances} {means}{mark}"
+  }
+
+  var level_rows = List<Text>()
+  for level in 0..=plan.capacity {
+    chances = exactly(outlook.seasons.map(season => season.start_chances[level]))
+    if chances.words().any(chance => chance != "0") { level_rows.push("{level} {chances}") }
+  }
+
+  expect rows_under(section, "at each level:")[1..] == level_rows
+}
+
+fn expect_sections(plan: Plan) {
+  for standing in ranking.rank_plan(plan).standings {
+    section = table_section(plan, standing, Style { is_exact: true, shows_levels: true })
+    outlooks = standing.odds.outlooks
+    if outlooks.size == 1 {
+      expect section.contains("From any level")
+      expect_outlook(section, plan, outlooks[0])
+      continue
+    }
+
+    parts = section.split_text("  Pattern ").list()[1..]
+    expect parts.size == outlooks.size and section.contains("There are {parts.size} patterns.")
+    for index, outlook in outlooks {
+      (certain, possible) =
+        rest_of_line(parts[index], "{index + 1} is reached").cut_text("sometimes")
+      expect named_levels(certain) == outlook.pattern.certain_starts
+      expect named_levels(possible else "") == outlook.pattern.possible_starts
+      expect_outlook(parts[index], plan, outlook)
+    }
+  }
+}
+
+test "each table's section has its patterns, cycles, odds and levels" (small: SmallPlan) {
+  expect_sections(small.plan())
+}
+
+test "a cycle of three years is reported, in a pattern that isn't the first" {
+  plan = plan_of("""
+    capacity 3; season a; inflows 1; irrigation 0
+    table t; level 0 release 1; levels 1-2 release 0; level 3 release 3
+    """)
+  outlooks = odds.assess(plan, plan.tables[0]).outlooks
+  expect outlooks.map(outlook => outlook.pattern.period) == [1, 3]
+  expect_sections(plan)
+}
