@@ -6,7 +6,7 @@ import ./chain { Chain, Stage, Weights, are_in_proportion, total, values }
 import ./fraction { Fraction, nat }
 import ./patterns { Pattern }
 import ./plan { Plan, ReleaseTable }
-import ./routes { Steps, arrives, leads_to }
+import ./routes { leads_to }
 import ./settle
 import ./uniqueness
 import ./water { Units }

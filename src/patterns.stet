@@ -101,6 +101,8 @@ fn starts_leading_to(chain: Chain, moves_back: Graph, goal: Int) -> List<Bool> {
 
   level_count = chain.capacity + 1
   var places: routes.Places = List.filled(chain.stages.size, List<Size?>.filled(level_count, none))
+
+  // allow(slow-guard): there's only one node to check.
   for place, node in moves_back.reachable([goal]) {
     places[Int(node) / level_count][Int(node) % level_count] = place
   }

@@ -27,7 +27,8 @@ pub fn weights(chain: Chain, pattern: Pattern) -> List<Nat> {
 }
 
 // Whether just the pattern's levels have weight, and a year leaves their chances exactly as they
-// were. A pattern has only one such set of chances, so nothing else about the solver is trusted.
+// were. A pattern has only one such set of chances, as uniqueness.stet proves, so nothing else
+// about the solver is trusted.
 pub fn is_settled(chain: Chain, pattern: Pattern, candidate: [Nat]) -> Bool {
   claim if result { are_weights_of(chain, pattern, values(candidate)) }
 
