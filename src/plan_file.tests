@@ -92,6 +92,16 @@ test "nothing may be given twice, or out of its place" {
   expect complaint("table Careful", "") == "13: this belongs under a 'table' line"
 }
 
+test "two tables whose names look the same are refused" {
+  twin = each("Plan\u{a0}A", "Plan A\u{200b}")
+  expect complaint("table Careful", "table Plan A\nlevels 0-4 release 9\ntable {twin}")
+    == "14: the name '{twin}' is used twice"
+}
+
+test "a name that can't be seen is refused" {
+  expect complaint("Careful", each("\u{a0}", "\u{200b}")) == "12: the name is blank"
+}
+
 test "a table covers each level and season exactly once" {
   expect complaint("level 1 release 2", "") == "12: this table has no row for level 1"
   expect complaint("2-4", "2-3") == "12: this table has no row for level 4"
