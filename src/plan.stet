@@ -1,4 +1,5 @@
 // What the committee gives: the reservoir, its seasons and the tables to compare.
+import unicode
 import ./fraction { Fraction }
 import ./water { Units }
 
@@ -17,6 +18,20 @@ pub data ReleaseTable { name: Text, bands: List<Band> }
 
 // The turbine's release in each season, when the season starts at a level from `low` to `high`.
 pub data Band { low: Units, high: Units, releases: List<Units> } where low <= high
+
+// What a reader can see of a name, leaving aside case and the kind and width of its spaces.
+pub fn appearance(name: Str) -> Text {
+  visible = unicode.split_where(name, char => unicode.is_default_ignorable(char)).join("")
+  unicode.name_key(unicode.words(visible).join(" "))
+}
+
+// Each name can be seen, and no two look the same.
+pub spec fn can_be_told_apart(names: [Text]) -> Bool {
+  every later, name in names {
+    appearance(name) != ""
+      and every earlier in 0..later { appearance(names[earlier]) != appearance(name) }
+  }
+}
 
 pub spec fn Band.covers(self, level: Int) -> Bool { @low <= level <= @high }
 

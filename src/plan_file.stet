@@ -1,7 +1,7 @@
 // Reads a plan from its text. README.md describes the format.
 import unicode
 import ./fraction { Fraction }
-import ./plan { Band, Plan, ReleaseTable, Season }
+import ./plan { Band, Plan, ReleaseTable, Season, can_be_told_apart }
 import ./water { Units, max_units }
 
 // `line` is none if the mistake is in the plan as a whole.
@@ -25,6 +25,12 @@ pub fn parse(text: Str) -> Plan {
   // A table with a gap, an overlap or a missing release is never accepted.
   claim if succeeds {
     every table in result.tables { table.is_complete(result.capacity, result.seasons.size) }
+  }
+
+  // The report refers to tables and seasons by name, so a name never stands for two.
+  claim if succeeds {
+    can_be_told_apart(result.tables.map(table => table.name))
+      and can_be_told_apart(result.seasons.map(season => season.name))
   }
 
   var draft = Draft {}

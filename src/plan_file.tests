@@ -102,6 +102,46 @@ test "a name that can't be seen is refused" {
   expect complaint("Careful", each("\u{a0}", "\u{200b}")) == "12: the name is blank"
 }
 
+// A name is a word or two, and may be typed with capitals, odd spaces and invisible characters.
+type Word = dry | wet
+
+table Space   | text: Str {
+  plain       | " "
+  wide        | " \t "
+  no_break    | "\u{a0}"
+  thin        | " \u{202f}"
+  ideographic | "\u{3000}"
+}
+
+table Invisible | text: Str {
+  nothing       | ""
+  zero_width    | "\u{200b}"
+  soft_hyphen   | "\u{ad}"
+  joiner        | "\u{200d}"
+  byte_order    | "\u{feff}"
+}
+
+data TypedName { words: [Word?; 2], is_upper: Bool, space: Space, invisible: Invisible }
+
+fn TypedName.meant(self) -> List<Word> { @words.filter_map(word => word) }
+
+fn TypedName.text(self) -> Text {
+  spelled = @meant().map(word => word.name[..1] + @invisible.text + word.name[1..])
+  name = spelled.join(@space.text) + @space.text + @invisible.text
+  if @is_upper { name.upper_ascii() } else { name }
+}
+
+test "names are accepted exactly when a reader can tell them apart" (names: [TypedName; 3]) {
+  meant = names.map(name => name.meant())
+  are_clear = Set.of(meant).size == 3 and meant.all(words => words.size > 0)
+  tables = names.map(name => "table {name.text()}\nlevels 0-4 release 1\n").join("")
+  seasons = names.map(name => "season {name.text()}\ninflows 1\nirrigation 0\n").join("")
+  start = sample.replace("release 3 1", "release 3")  // so that it suits any number of seasons
+  for named in [tables, seasons] {
+    expect (complaint(sample, "{start}\n{named}") == "accepted") == are_clear
+  }
+}
+
 test "a table covers each level and season exactly once" {
   expect complaint("level 1 release 2", "") == "12: this table has no row for level 1"
   expect complaint("2-4", "2-3") == "12: this table has no row for level 4"
