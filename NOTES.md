@@ -34,8 +34,11 @@
 - Printed numbers are rounded to two places, with halves up. "0%" means impossible and "100%" means
   certain; what would only round to those is "<0.01%" or ">99.99%".
 - Every season needs an `irrigation` line, even if it's 0. A limit needs its `%` or its `/`.
-- No two seasons, or two tables, may have names that differ only in case or spacing. A name may be
-  in any script, but `#` begins a comment. Numbers use the digits 0 to 9, with no commas.
+- No two seasons, or two tables, may have names that differ only in case, in the kind or width of
+  their spaces, or in invisible characters, and no name may be wholly invisible. Letters of two
+  scripts count as different even if they look alike.
+- A name may be in any script, but `#` begins a comment. Numbers use the digits 0 to 9, with no
+  commas.
 - A capacity of 0 is allowed, for a plant with no storage.
 - An amount can be at most 10^18, and the levels times the seasons at most 2^30. Both come from the
   machine, which would run out of memory well before the second. A capacity above 2,000 brings a

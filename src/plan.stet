@@ -33,6 +33,11 @@ pub spec fn can_be_told_apart(names: [Text]) -> Bool {
   }
 }
 
+pub spec fn Plan.has_clear_names(self) -> Bool {
+  can_be_told_apart(@tables.map(table => table.name))
+    and can_be_told_apart(@seasons.map(season => season.name))
+}
+
 pub spec fn Band.covers(self, level: Int) -> Bool { @low <= level <= @high }
 
 // There's nothing to guess: each level is in just one band, which has a release for each season.

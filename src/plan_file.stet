@@ -1,7 +1,6 @@
 // Reads a plan from its text. README.md describes the format.
-import unicode
 import ./fraction { Fraction }
-import ./plan { Band, Plan, ReleaseTable, Season, can_be_told_apart }
+import ./plan { Band, Plan, ReleaseTable, Season, appearance, can_be_told_apart }
 import ./water { Units, max_units }
 
 // `line` is none if the mistake is in the plan as a whole.
@@ -28,10 +27,7 @@ pub fn parse(text: Str) -> Plan {
   }
 
   // The report refers to tables and seasons by name, so a name never stands for two.
-  claim if succeeds {
-    can_be_told_apart(result.tables.map(table => table.name))
-      and can_be_told_apart(result.seasons.map(season => season.name))
-  }
+  claim if succeeds { result.has_clear_names() }
 
   var draft = Draft {}
   for index, line in text.trim_prefix("\u{feff}").lines() {
@@ -57,8 +53,7 @@ fn Draft.read_line(edit self, line: Int, words: [Str]) {
         else fail mistake(line, "'{chance}' isn't a chance from 0% to 100%, such as 2.5% or 1/20")
     }
     ["season", _, ..] => {
-      name = parse_name(line, words[1..], @seasons.map(season => season.name))
-      @seasons.push(SeasonDraft { line, name })
+      @seasons.push(SeasonDraft { line, name: parse_name(line, words[1..]) })
       @section = :season
     }
     ["inflows", _, ..] => {
@@ -71,8 +66,7 @@ fn Draft.read_line(edit self, line: Int, words: [Str]) {
       season.irrigation = parse_units(line, amount)
     }
     ["table", _, ..] => {
-      name = parse_name(line, words[1..], @tables.map(table => table.name))
-      @tables.push(TableDraft { line, name })
+      @tables.push(TableDraft { line, name: parse_name(line, words[1..]) })
       @section = :table
     }
     ["level" | "levels", range, "release", _, ..] => {
@@ -104,17 +98,31 @@ fn parse_units(line: Int, word: Str) -> Units {
   fail mistake(line, "'{word}' isn't a whole number from 0 to {max_units}")
 }
 
-fn parse_name(line: Int, words: [Str], taken: [Text]) -> Text {
+fn parse_name(line: Int, words: [Str]) -> Text {
   name = words.join(" ")
   if name.chars.any(char => char.is_unsafe_to_print()) {
     fail mistake(line, "the name has a character that can't be printed")
   }
 
-  if taken.any(other => unicode.name_key(other) == unicode.name_key(name)) {
-    fail mistake(line, "the name '{name}' is used twice")
-  }
-
   name
+}
+
+// `lines` has the line of each name.
+fn check_names(names: [Text], lines: [Int]) {
+  require lines.size == names.size
+  claim if succeeds { can_be_told_apart(names) }
+
+  var seen = Set<Text>()
+  for index, name in names {
+    invariant can_be_told_apart(names[..index])
+    invariant every earlier in 0..index { seen.has(appearance(names[earlier])) }
+
+    shown = appearance(name)
+    if shown == "" { fail mistake(lines[index], "the name is blank") }
+    if not seen.add(shown) {
+      fail mistake(lines[index], "the name '{name}' is used twice")
+    }
+  }
 }
 
 fn parse_band(line: Int, range: Str, amounts: [Str]) -> Band {
@@ -131,13 +139,20 @@ fn parse_band(line: Int, range: Str, amounts: [Str]) -> Band {
 }
 
 fn Draft.finish(self) -> Plan {
+  claim if succeeds { result.has_clear_names() }
+
   capacity = @capacity else fail mistake(none, "the plan has no 'capacity' line")
   shortage_limit = @shortage_limit else fail mistake(none, "the plan has no 'shortage limit' line")
   if @seasons.is_empty() { fail mistake(none, "the plan has no season") }
   if @tables.is_empty() { fail mistake(none, "the plan has no table") }
 
+  check_names(@seasons.map(season => season.name), @seasons.map(season => season.line))
+  check_names(@tables.map(table => table.name), @tables.map(table => table.line))
+
   seasons = @seasons.map(season => season.finish())
   tables = @tables.map(table => table.finish(capacity, seasons.size))
+  prove seasons.map(season => season.name) == @seasons.map(season => season.name)
+  prove tables.map(table => table.name) == @tables.map(table => table.name)
   Plan { capacity, shortage_limit, seasons, tables }
 }
 
@@ -148,7 +163,9 @@ fn SeasonDraft.finish(self) -> Season {
 }
 
 fn TableDraft.finish(self, capacity: Units, season_count: Size) -> ReleaseTable {
-  claim if succeeds { result.is_complete(capacity, season_count) }
+  claim if succeeds {
+    result.name == @name and result.is_complete(capacity, season_count)
+  }
 
   var bands = List<Band>(), next_level = 0
   for row in @rows.sorted_by(row => row.band.low) {
