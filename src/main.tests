@@ -214,6 +214,18 @@ test "the printed ranking, warnings and advice match a model" (small: SmallPlan)
   })
 }
 
+test "inflows after a comment that ends in a bare carriage return aren't lost" with scenarios {
+  plan = "capacity 0\nshortage limit 10%\nseason a\ninflows 2 2  # wet years\rinflows 0 0\n"
+    + "irrigation 0\ntable t\nlevel 0 release 2\n"
+  with_tool(() => {
+    expect run_command("-", input: plan) == CommandResult {
+      exit_code: 1,
+      stderr: "release-odds: line 4: this line has an unusual line break in it; "
+        + "save the plan with LF or CR LF line endings\n",
+    }
+  })
+}
+
 test "each failure has its message and exit code, and prints no report" with scenarios {
   with_tool(() => {
     expect run_command("-", input: "\nseason")
