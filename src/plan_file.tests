@@ -47,6 +47,32 @@ test "a file from Windows reads the same" {
   expect parse("\u{feff}" + sample.replace("\n", "\r\n")) == parse(sample)
 }
 
+test "no line is lost or run into another, however the one before it ends" {
+  // These are all of Unicode's line breaks, and two that come of converting a file wrongly.
+  (ending, is_read) = each(
+    ("\n", true),
+    ("\r\n", true),
+    ("\r\r\n", true),
+    ("\n\r", true),
+    ("\r", false),
+    ("\u{b}", false),
+    ("\u{c}", false),
+    ("\u{85}", false),
+    ("\u{2028}", false),
+    ("\u{2029}", false),
+  )
+  comment = each("", " # a note")
+  lines = sample.lines().filter(line => not line.is_blank())
+  for count in 1..lines.size {
+    text = lines[..count].join("\n") + comment + ending + lines[count..].join("\n")
+    if is_read {
+      expect parse(text) == parse(sample)
+    } else {
+      expect complaint(sample, text).starts_with("{count}: this line has an unusual line break")
+    }
+  }
+}
+
 test "a name may have the joiners that Nepali is written with" {
   expect parse(sample.replace("Careful", "गर्\u{200d}यो")).tables[0].name == "गर्\u{200d}यो"
 }
