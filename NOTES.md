@@ -39,6 +39,8 @@
   scripts count as different even if they look alike.
 - A name may be in any script, but `#` begins a comment. Numbers use the digits 0 to 9, with no
   commas.
+- Lines end in LF or CR LF. Any other line break in the middle of a line, such as a bare CR, is
+  refused, even in a comment.
 - A capacity of 0 is allowed, for a plant with no storage.
 - An amount can be at most 10^18, and the levels times the seasons at most 2^30. Both come from the
   machine, which would run out of memory well before the second. A capacity above 2,000 brings a

@@ -31,6 +31,7 @@ pub fn parse(text: Str) -> Plan {
 
   var draft = Draft {}
   for index, line in text.trim_prefix("\u{feff}").lines() {
+    check_is_one_line(index + 1, line)
     (content, _) = line.cut('#')
     draft.read_line(index + 1, content.words().list())
   }
@@ -39,6 +40,18 @@ pub fn parse(text: Str) -> Plan {
 }
 
 fn mistake(line: Int?, message: Str) -> Mistake { Mistake { line, message } }
+
+// Editors disagree on whether these begin a new line, so we can't tell where a comment ends.
+fn check_is_one_line(line: Int, text: Str) {
+  if text.trim().chars.any(char => is_unusual_break(char)) {
+    advice = "save the plan with LF or CR LF line endings"
+    fail mistake(line, "this line has an unusual line break in it; {advice}")
+  }
+}
+
+fn is_unusual_break(char: Char) -> Bool {
+  char is '\r' | '\u{b}' | '\u{c}' | '\u{85}' | '\u{2028}' | '\u{2029}'
+}
 
 fn Draft.read_line(edit self, line: Int, words: [Str]) {
   match words {
