@@ -1,3 +1,4 @@
+import tasks
 import ./odds { Outlook, SeasonOdds }
 import ./patterns { Pattern }
 import ./samples { plan_of }
@@ -135,4 +136,17 @@ type SomeTables = List<SomeFigures> where it.size > 0
 
 test "many tables are put in the order that NOTES.md gives" (tables: SomeTables, limit: Halves) {
   expect_notes_order(tables.map(figures => copy figures[..]), limit)
+}
+
+// Ranks the plan under the runtime's cap on memory, and returns how many patterns were found.
+fn count_patterns_within(megabytes: Int, plan: Plan) -> Int {
+  tasks.isolated(limits: tasks.Limits { memory: megabytes << 20 }, () => {
+    rank_plan(plan).standings.sum(standing => standing.odds.outlooks.size)
+  })
+}
+
+test "a table that holds every level steady doesn't use up the memory" {
+  seasons = List.filled_by(12, index => "season {index}; inflows 3; irrigation 1").join(";")
+  plan = plan_of("capacity 200; {seasons}; table steady; levels 0-200 release 2")
+  expect count_patterns_within(12, plan) == 201
 }
