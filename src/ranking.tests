@@ -1,3 +1,4 @@
+import random
 import tasks
 import ./odds { Outlook, SeasonOdds }
 import ./patterns { Pattern }
@@ -149,4 +150,25 @@ test "a table that holds every level steady doesn't use up the memory" {
   seasons = List.filled_by(12, index => "season {index}; inflows 3; irrigation 1").join(";")
   plan = plan_of("capacity 200; {seasons}; table steady; levels 0-200 release 2")
   expect count_patterns_within(12, plan) == 201
+}
+
+// Each season has 30 scattered inflows, so the exact chances are long.
+fn scattered_plan(capacity: Int, season_count: Size, table_count: Size) -> Plan {
+  var rng = random.new(1), lines: List<Text> = ["capacity {capacity}"]
+  for season in 0..season_count {
+    lines.push("season {season}; irrigation 0")
+    for _ in 0..30 { lines.push("inflows {rng.below(capacity + 1)}") }
+  }
+
+  for table in 0..table_count {
+    lines.push("table {table}; levels 0-{capacity} release {capacity / 2}")
+  }
+
+  plan_of(lines.join(";"))
+}
+
+test "memory doesn't multiply by the levels, the seasons and the tables" {
+  (capacity, season_count, table_count) = each((40, 12, 40), (30, 52, 6), (20, 365, 1))
+  plan = scattered_plan(capacity, season_count, table_count)
+  expect count_patterns_within(12, plan) == table_count
 }
