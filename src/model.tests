@@ -118,11 +118,12 @@ fn floats(values: [Fraction]) -> List<F64> {
 test "the odds match a model, from every starting level" (small: SmallPlan) {
   plan = small.plan()
   for index, table in plan.tables {
-    expect_same_odds(odds.assess(plan, table).outlooks, Model(small, index))
+    expect_same_odds(odds.assess(plan, table), Model(small, index))
   }
 }
 
-fn expect_same_odds(outlooks: [odds.Outlook], model: Model) {
+fn expect_same_odds(table: odds.TableOdds, model: Model) {
+  outlooks = table.outlooks
   future = model.far_future()
   expect (outlooks.size > 1) == future.any(row => not is_close(row, future[0]))
 
@@ -133,9 +134,10 @@ fn expect_same_odds(outlooks: [odds.Outlook], model: Model) {
     expect (certain.size == 1 and possible == 0) or (certain.size == 0 and possible > 1)
 
     outlook = certain.first() else continue
+    level_chances = table.level_chances(outlook)
     var chances = copy row
     for index, season in outlook.seasons {
-      expect is_close(floats(season.start_chances), chances)
+      expect is_close(floats(level_chances[index]), chances)
       found = [
         season.shortage,
         season.fields_short,

@@ -12,11 +12,14 @@ import ./uniqueness
 import ./water { Units }
 
 // A table has one outlook for each pattern that it can settle into.
-pub data TableOdds { name: Text, outlooks: List<Outlook> } where outlooks.size > 0
-pub data Outlook { pattern: Pattern, seasons: List<SeasonOdds> } where seasons.size > 0
+pub data TableOdds { name: Text, chain: Chain, outlooks: List<Outlook> } where outlooks.size > 0
+
+// `weights` has each level's settled weight at the start of the year. Those of the other seasons
+// would take many times the memory, so `level_chances` works them out when they're wanted.
+pub data Outlook { pattern: Pattern, weights: List<Nat>, seasons: List<SeasonOdds> }
+  where seasons.size > 0
 
 pub data SeasonOdds {
-  start_chances: List<Fraction>,  // for each level
   shortage: Fraction,
   fields_short: Fraction,
   empty: Fraction,
@@ -28,9 +31,10 @@ pub data SeasonOdds {
 // All that's claimed of a table's odds, in terms of the plan itself.
 pub spec fn TableOdds.are_odds_of(self, plan: Plan, table: ReleaseTable) -> Bool {
   opaque
-  @name == table.name and any chain: Chain {
-    chain.follows(plan, table) and @is_for(chain) and @misses_nothing(chain)
-  }
+  @name == table.name
+    and @chain.follows(plan, table)
+    and @is_for(@chain)
+    and @misses_nothing(@chain)
 }
 
 // There are several outlooks if the long run depends on the starting level, and only then. And the
@@ -77,15 +81,11 @@ spec fn Outlook.is_for(self, chain: Chain) -> Bool {
     }
 }
 
-spec fn Outlook.start_weights(self) -> [Int] { @seasons[0].weights() }
-
-spec fn SeasonOdds.weights(self) -> [Int] { @start_chances.map(chance => chance.numerator.value()) }
+spec fn Outlook.start_weights(self) -> [Int] { values(@weights) }
 
 // Whether these are the stage's odds, when its starting levels have these weights.
 spec fn SeasonOdds.is_for(self, stage: Stage, weights: [Int]) -> Bool {
   weights.size == stage.capacity + 1
-    and @weights() == weights
-    and (every chance in @start_chances { chance.denominator.value() == weights.sum() })
     and is_mean(@shortage, stage, weights, :shortage)
     and is_mean(@fields_short, stage, weights, :fields_short)
     and is_mean(@empty, stage, weights, :empty)
@@ -106,17 +106,18 @@ pub fn assess(plan: Plan, table: ReleaseTable) -> TableOdds {
 
   chain = Chain(plan, table)
   outlooks = patterns.find(chain).map(pattern => outlook(chain, pattern))
-  found = TableOdds { name: table.name, outlooks }
-  proof no_outlook_is_missed(chain, found)
-  proof several_if_start_matters(chain, found)
+  found = TableOdds { name: table.name, chain, outlooks }
+  proof no_outlook_is_missed(found.chain, found)
+  proof several_if_start_matters(found.chain, found)
   found
 }
 
 fn outlook(chain: Chain, pattern: Pattern) -> Outlook {
   claim result.pattern == pattern and result.is_for(chain)
 
-  var weights = settle.weights(chain, pattern), seasons = List<SeasonOdds>()
-  spec start = values(weights)
+  settled = settle.weights(chain, pattern)
+  var weights = copy settled, seasons = List<SeasonOdds>()
+  spec start = values(settled)
   for done, stage in chain.stages {
     invariant seasons.size == done and values(weights) == chain.after(start, done)
     invariant every index, season in seasons {
@@ -127,15 +128,48 @@ fn outlook(chain: Chain, pattern: Pattern) -> Outlook {
     weights = stage.advance(weights)
   }
 
-  Outlook { pattern, seasons }
+  Outlook { pattern, weights: settled, seasons }
+}
+
+// For each season, the chance that it starts at each level.
+pub fn TableOdds.level_chances(self, outlook: Outlook) -> List<List<Fraction>> {
+  require outlook.weights.size == @chain.capacity + 1
+  claim result.size == @chain.stages.size
+  claim every season, chances in result {
+    are_shares_of(chances, @chain.after(outlook.start_weights(), season))
+  }
+
+  var weights = copy outlook.weights, by_season = List<List<Fraction>>()
+  spec start = outlook.start_weights()
+  for done, stage in @chain.stages {
+    invariant by_season.size == done and values(weights) == @chain.after(start, done)
+    invariant every season, chances in by_season {
+      are_shares_of(chances, @chain.after(start, season))
+    }
+
+    by_season.push(shares(weights))
+    weights = stage.advance(weights)
+  }
+
+  by_season
+}
+
+spec fn are_shares_of(chances: [Fraction], weights: [Int]) -> Bool {
+  chances.map(chance => chance.numerator.value()) == weights
+    and every chance in chances { chance.denominator.value() == weights.sum() }
+}
+
+fn shares(weights: [Nat]) -> List<Fraction> {
+  claim are_shares_of(result, values(weights))
+
+  whole = sum(weights)
+  weights.map(weight => Fraction { numerator: weight, denominator: whole })
 }
 
 fn season_odds(stage: Stage, weights: [Nat]) -> SeasonOdds {
   claim result.is_for(stage, values(weights))
 
-  whole = sum(weights)
   SeasonOdds {
-    start_chances: weights.map(weight => Fraction { numerator: weight, denominator: whole }),
     shortage: mean(stage, weights, :shortage),
     fields_short: mean(stage, weights, :fields_short),
     empty: mean(stage, weights, :empty),

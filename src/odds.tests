@@ -17,8 +17,9 @@ test "two seasons, worked by hand" {
     season dry; inflows 0 1; irrigation 1
     table t; level 0 release 0 1; levels 1-2 release 1
     """)
-  [only] = assess(plan, plan.tables[0]).outlooks else panic("there's one pattern")
-  expect only.seasons.map(season => season.start_chances.map(chance => chance.exact_text()))
+  table = assess(plan, plan.tables[0])
+  [only] = table.outlooks else panic("there's one pattern")
+  expect table.level_chances(only).map(chances => chances.map(chance => chance.exact_text()))
     == [["2/3", "1/3", "0"], ["0", "1/3", "2/3"]]
   expect only.seasons.map(season => exact_odds(season)) == ["0 0 0 2/3 1/3", "1/6 0 2/3 0 5/6"]
   expect only.yearly_turbine().exact_text() == "7/6"
@@ -43,10 +44,12 @@ test "in the long run, as much water leaves as arrives" (small: SmallPlan) {
     Fraction(season.inflows.sum(inflow => Int(inflow)), season.inflows.size)
   }))
 
-  for found in assess(plan, plan.tables[0]).outlooks {
+  table = assess(plan, plan.tables[0])
+  for found in table.outlooks {
+    level_chances = table.level_chances(found)
     var leaving = found.yearly_turbine().add(found.yearly_spill())
     for index, season in plan.seasons {
-      for level, chance in found.seasons[index].start_chances {
+      for level, chance in level_chances[index] {
         irrigated = season.inflows.sum(inflow => min(level + inflow, season.irrigation))
         leaving = leaving.add(Fraction {
           numerator: chance.numerator.mul(nat(irrigated)),

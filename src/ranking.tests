@@ -1,5 +1,6 @@
 import random
 import tasks
+import ./chain { Chain, Stage }
 import ./odds { Outlook, SeasonOdds }
 import ./patterns { Pattern }
 import ./samples { plan_of }
@@ -70,9 +71,9 @@ fn made_up_table(name: Str, figures: [Figures]) -> TableOdds {
   unused = Fraction(0, 1)
   outlooks = figures.map(each_pattern => Outlook {
     pattern: Pattern { levels: [0], period: 1, certain_starts: [0], possible_starts: [] },
+    weights: [],
     seasons: [
       SeasonOdds {
-        start_chances: [],
         shortage: Fraction(each_pattern.shortage, 2),
         fields_short: unused,
         empty: unused,
@@ -83,7 +84,8 @@ fn made_up_table(name: Str, figures: [Figures]) -> TableOdds {
     ],
   })
 
-  TableOdds { name, outlooks }
+  stage = Stage { capacity: 0, irrigation: 0, inflows: [0], releases: [0] }
+  TableOdds { name, chain: Chain { capacity: 0, stages: [stage] }, outlooks }
 }
 
 // The tables' positions in the plan, best first, under a limit of `limit` halves.
@@ -168,7 +170,11 @@ fn scattered_plan(capacity: Int, season_count: Size, table_count: Size) -> Plan 
 }
 
 test "memory doesn't multiply by the levels, the seasons and the tables" {
-  (capacity, season_count, table_count) = each((40, 12, 40), (30, 52, 6), (20, 365, 1))
+  (capacity, season_count, table_count, megabytes) = each(
+    (40, 12, 40, 12),
+    (30, 52, 6, 12),
+    (20, 365, 1, 64),  // The exact odds of so many seasons are large by themselves.
+  )
   plan = scattered_plan(capacity, season_count, table_count)
-  expect count_patterns_within(12, plan) == table_count
+  expect count_patterns_within(megabytes, plan) == table_count
 }

@@ -101,7 +101,9 @@ fn table_section(plan: Plan, standing: Standing, style: Style) -> Text {
     }
 
     section.add(season_grid(plan, outlook, style))
-    if style.shows_levels { section.add(level_grid(plan, outlook, style)) }
+    if style.shows_levels {
+      section.add(level_grid(plan, standing.odds.level_chances(outlook), style))
+    }
   }
 
   section
@@ -144,15 +146,15 @@ fn season_grid(plan: Plan, outlook: Outlook, style: Style) -> Text {
 }
 
 // Leaves out the levels at which no season starts.
-fn level_grid(plan: Plan, outlook: Outlook, style: Style) -> Text {
+fn level_grid(plan: Plan, by_season: [List<Fraction>], style: Style) -> Text {
   var header: List<Text> = ["Level"]
   for season in plan.seasons { header.push(season.name) }
 
   var rows: List<List<Text>> = [header]
   for level in 0..=plan.capacity {
-    if outlook.seasons.all(season => season.start_chances[level].numerator.is_zero()) { continue }
+    if by_season.all(chances => chances[level].numerator.is_zero()) { continue }
     var row: List<Text> = ["{level}"]
-    for season in outlook.seasons { row.push(style.chance(season.start_chances[level])) }
+    for chances in by_season { row.push(style.chance(chances[level])) }
     rows.push(row)
   }
 

@@ -1,4 +1,5 @@
 // Reads each table's section back, and compares it with the odds. main.tests has the exact layout.
+import ./odds { TableOdds }
 import ./samples { SmallPlan, plan_of }
 
 // The levels in a text such as "levels 0-2, 4."
@@ -22,7 +23,7 @@ fn rows_under(section: Str, last_word: Str) -> List<Text> {
 
 fn exactly(values: [Fraction]) -> Text { values.map(value => value.exact_text()).join(" ") }
 
-fn expect_outlook(section: Str, plan: Plan, outlook: Outlook) {
+fn expect_outlook(section: Str, plan: Plan, table: TableOdds, outlook: Outlook) {
   pattern = outlook.pattern
   expect named_levels(rest_of_line(section, "ears come to start at ")) == pattern.levels
   expect rest_of_line(section, "The level follows a ").cut('-').0
@@ -37,9 +38,10 @@ fn expect_outlook(section: Str, plan: Plan, outlook: Outlook) {
     expect season_rows[index] == "{plan.seasons[index].name} {chances} {means}{mark}"
   }
 
+  by_season = table.level_chances(outlook)
   var level_rows = List<Text>()
   for level in 0..=plan.capacity {
-    chances = exactly(outlook.seasons.map(season => season.start_chances[level]))
+    chances = exactly(by_season.map(season => season[level]))
     if chances.words().any(chance => chance != "0") { level_rows.push("{level} {chances}") }
   }
 
@@ -52,7 +54,7 @@ fn expect_sections(plan: Plan) {
     outlooks = standing.odds.outlooks
     if outlooks.size == 1 {
       expect section.contains("From any level")
-      expect_outlook(section, plan, outlooks[0])
+      expect_outlook(section, plan, standing.odds, outlooks[0])
       continue
     }
 
@@ -63,7 +65,7 @@ fn expect_sections(plan: Plan) {
         rest_of_line(parts[index], "{index + 1} is reached").cut_text("sometimes")
       expect named_levels(certain) == outlook.pattern.certain_starts
       expect named_levels(possible else "") == outlook.pattern.possible_starts
-      expect_outlook(parts[index], plan, outlook)
+      expect_outlook(parts[index], plan, standing.odds, outlook)
     }
   }
 }
