@@ -24,6 +24,11 @@ Options is cli.Cli { plan as "PLAN" }
 type Failure = bad_plan(Text) | read_failed(Text) | write_failed(Text)
 
 fn read_plan(file: cli.FileOrDash) -> Plan {
+  // The plan comes from all of the input, just as it was read.
+  claim before plan_file.parse(text) {
+    any io.Reader.read_all returned bytes { text.bytes == bytes }
+  }
+
   claim if succeeds { plan_file.parse returned result }
 
   bytes = io.reader_or_stdin(file.path()).read_all() catch e { fail Failure.read_failed("{e}") }
@@ -50,13 +55,6 @@ fn check_size(plan: Plan) {
 }
 
 fn run(options: Options) {
-  // What's printed is the report on the ranking of the plan that was read, and nothing else.
-  claim before ranking.rank_plan(plan) { read_plan returned plan }
-  claim before report.text(plan, ranked, _) { ranking.rank_plan(plan) returned ranked }
-  claim if succeeds {
-    any report.text returned text { io.printed() == text.bytes }
-  }
-
   plan = read_plan(options.plan)
   check_size(plan)
   ranked = ranking.rank_plan(plan)
@@ -74,7 +72,20 @@ fn report_error(exit_code: u8, message: Str) -> u8 {
 fn main() -> u8 {
   // A report that couldn't be written is never passed off as a success, or as another failure.
   claim if io.with_stdout failed _ { result == 3 }
-  claim if result == 0 { io.with_stdout returned _ or cli.report called }  // as for --help
+
+  // Apart from --help and wrong options, it succeeds just when the report was written. And it only
+  // blames a plan that the reading or the check of its size has refused.
+  claim if cli.report never called {
+    (result == 0) == (io.with_stdout returned _)
+      and if result == 1 { read_plan failed _ or check_size failed _ }
+  }
+
+  // What's printed is the report on the ranking of the plan that was read, and nothing else.
+  claim before ranking.rank_plan(plan) { read_plan returned plan }
+  claim before report.text(plan, ranked, _) { ranking.rank_plan(plan) returned ranked }
+  claim if result == 0 and cli.report never called {
+    any report.text returned text { io.printed() == text.bytes }
+  }
 
   options = cli.read<Options>("release-odds") catch e { return cli.report(e) }
   run(options) catch failure {
