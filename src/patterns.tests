@@ -30,6 +30,10 @@ test "a period is counted in years, and not in seasons" {
   expect find(chain).map(pattern => (pattern.levels, pattern.period)) == [([0, 1, 2], 3)]
 }
 
+test "the search's limit counts each level once for each season" {
+  expect can_search((1 << 28) - 1, 4) and not can_search(1 << 28, 4)
+}
+
 // The levels at which `years` whole years from `start` can end.
 fn ends_after(chain: Chain, start: Int, years: Int) -> List<Int> {
   var weights = chain.year_from(start)

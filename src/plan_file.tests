@@ -43,6 +43,14 @@ test "a plan that's written out reads back the same" (small: SmallPlan) {
   expect parse(small.text()) == small.plan()
 }
 
+type Inflows = List<Units> where it.size > 0
+
+test "every inflow of a long record is kept" (inflows: Inflows) {
+  record = List.filled(100, inflows).flat_map(copies => copy copies[..])
+  line = record.map(inflow => "{inflow}").join(" ")
+  expect parse(sample.replace("0 1", line)).seasons[1].inflows == record
+}
+
 test "a file from Windows reads the same" {
   expect parse("\u{feff}" + sample.replace("\n", "\r\n")) == parse(sample)
 }
@@ -99,6 +107,11 @@ test "an amount is a whole number that isn't negative" {
   expect complaint("3 5", word) == "5: '{word}' isn't a whole number from 0 to 1000000000000000000"
 }
 
+test "a thousands separator isn't taken for the space between two amounts" {
+  word = each("1\u{a0}200", "1\u{202f}200")
+  expect complaint("3 5", word).starts_with("5: '{word}' isn't a whole number")
+}
+
 test "nothing may be missing" {
   expect complaint("capacity 4", "") == "0: the plan has no 'capacity' line"
   expect complaint("shortage", "#") == "0: the plan has no 'shortage limit' line"
@@ -116,6 +129,21 @@ test "nothing may be given twice, or out of its place" {
   expect complaint("level 1 release 2", "table Careful") == "15: the name 'Careful' is used twice"
   expect complaint("level 0 release 0", "inflows 1") == "14: this belongs under a 'season' line"
   expect complaint("table Careful", "") == "13: this belongs under a 'table' line"
+}
+
+test "a line belongs to the heading just above it, and to no earlier one" {
+  expect complaint("level 1 release 2", "season Late\nlevel 1 release 2")
+    == "16: this belongs under a 'table' line"
+}
+
+test "a row has one release, or one for each season" {
+  season_count = each(1..6)
+  release_count = each(1..7)
+  seasons = List.filled_by(season_count, index => "season {index}\ninflows 1\nirrigation 0\n")
+  text = "capacity 0\nshortage limit 0%\n{seasons.join("")}table t\nlevel 0 release"
+    + " 1".repeat(release_count)
+  expect (complaint(sample, text) == "accepted")
+    == (release_count == 1 or release_count == season_count)
 }
 
 test "two tables whose names look the same are refused" {
