@@ -38,3 +38,12 @@ test "the least and the greatest are found by value" {
   values = [Fraction(3, 6), Fraction(2, 3), Fraction(10, 100), Fraction(1, 2)]
   expect least(values) == Fraction(10, 100) and greatest(values) == Fraction(2, 3)
 }
+
+test "a rounded number is the nearest hundredth, and a half goes up" (above: u32, below: u16) {
+  denominator = Int(below) + 1
+  (whole, places) = Fraction(above, denominator).decimal_text().cut('.')
+  some(digits) = places else panic("there's a point")
+  hundredths = (whole + digits).to_int() else panic("the rest is digits")
+  excess = hundredths * denominator - 100 * Int(above)
+  expect digits.size == 2 and -denominator < 2 * excess <= denominator
+}

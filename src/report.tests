@@ -39,13 +39,13 @@ fn expect_outlook(section: Str, plan: Plan, table: TableOdds, outlook: Outlook) 
   }
 
   by_season = table.level_chances(outlook)
-  var level_rows = List<Text>()
+  var level_rows: List<Text> = ["Level " + plan.seasons.map(season => season.name).join(" ")]
   for level in 0..=plan.capacity {
     chances = exactly(by_season.map(season => season[level]))
     if chances.words().any(chance => chance != "0") { level_rows.push("{level} {chances}") }
   }
 
-  expect rows_under(section, "at each level:")[1..] == level_rows
+  expect rows_under(section, "at each level:") == level_rows
 }
 
 fn expect_sections(plan: Plan) {
@@ -72,6 +72,59 @@ fn expect_sections(plan: Plan) {
 
 test "each table's section has its patterns, cycles, odds and levels" (small: SmallPlan) {
   expect_sections(small.plan())
+}
+
+fn expect_ranking_rows(plan: Plan, is_exact: Bool) {
+  ranked = ranking.rank_plan(plan)
+  printed = text(plan, ranked, Style { is_exact, shows_levels: false })
+  limit = plan.shortage_limit
+  expect rest_of_line(printed, "Shortage limit: ")
+    == "{if is_exact { limit.exact_text() } else { limit.percent_text() }} in each season"
+
+  rows = rows_under(printed, "Limit")
+  expect rows.size == ranked.standings.size
+  for index, standing in ranked.standings {
+    (shortage, turbine, spill) =
+      (standing.worst_shortage, standing.least_turbine, standing.most_spill)
+    figures = if is_exact {
+      exactly([shortage, turbine, spill])
+    } else {
+      "{shortage.percent_text()} {turbine.decimal_text()} {spill.decimal_text()}"
+    }
+
+    verdict = if shortage.compare(limit) > 0 { "broken" } else { "kept" }
+    expect rows[index].starts_with("{index + 1} {standing.odds.name} {figures} {verdict}")
+  }
+}
+
+test "the limit and the ranking's rows are printed, exactly or rounded" (
+  small: SmallPlan,
+  is_exact: Bool,
+) {
+  expect_ranking_rows(small.plan(), is_exact)
+}
+
+test "a shortage that rounds to the same text as the limit is marked by its exact value" {
+  // Each shortage is 1 in `years`.
+  (years, limit) = each((3, Fraction(3333, 10_000)), (20_001, Fraction(1, 20_002)))
+  inflows = "0" + " 1".repeat(years - 1)
+  plan = Plan {
+    ..plan_of("capacity 0; season a; inflows {inflows}; irrigation 1; table t; level 0 release 0"),
+    shortage_limit: limit,
+  }
+
+  expect Fraction(1, years).percent_text() == limit.percent_text()
+
+  printed = text(plan, ranking.rank_plan(plan), Style { is_exact: false, shows_levels: false })
+  expect rows_under(printed, "Spilled")[0].ends_with(" over the limit")
+  expect_ranking_rows(plan, false)
+}
+
+test "seasons are shown in the order of the year, whatever their names" {
+  expect_sections(plan_of("""
+    capacity 2; season Monsoon; inflows 1 2; irrigation 0; season Dry; inflows 0; irrigation 1
+    table t; levels 0-2 release 0
+    """))
 }
 
 test "a cycle of three years is reported, in a pattern that isn't the first" {
