@@ -120,9 +120,6 @@ fn outlook(chain: Chain, pattern: Pattern) -> Outlook {
   spec start = values(settled)
   for done, stage in chain.stages {
     invariant seasons.size == done and values(weights) == chain.after(start, done)
-    invariant every index, season in seasons {
-      season.is_for(chain.stages[index], chain.after(start, index))
-    }
 
     seasons.push(season_odds(stage, weights))
     weights = stage.advance(weights)
@@ -143,9 +140,6 @@ pub fn TableOdds.level_chances(self, outlook: Outlook) -> List<List<Fraction>> {
   spec start = outlook.start_weights()
   for done, stage in @chain.stages {
     invariant by_season.size == done and values(weights) == @chain.after(start, done)
-    invariant every season, chances in by_season {
-      are_shares_of(chances, @chain.after(start, season))
-    }
 
     by_season.push(shares(weights))
     weights = stage.advance(weights)

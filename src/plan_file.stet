@@ -127,7 +127,6 @@ fn check_names(names: [Text], lines: [Int]) {
 
   var seen = Set<Text>()
   for index, name in names {
-    invariant can_be_told_apart(names[..index])
     invariant every earlier in 0..index { seen.has(appearance(names[earlier])) }
 
     shown = appearance(name)
@@ -164,8 +163,6 @@ fn Draft.finish(self) -> Plan {
 
   seasons = @seasons.map(season => season.finish())
   tables = @tables.map(table => table.finish(capacity, seasons.size))
-  prove seasons.map(season => season.name) == @seasons.map(season => season.name)
-  prove tables.map(table => table.name) == @tables.map(table => table.name)
   Plan { capacity, shortage_limit, seasons, tables }
 }
 

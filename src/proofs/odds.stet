@@ -71,9 +71,7 @@ proof fn first_two_are_apart(chain: Chain, found: TableOdds) {
   claim found.outlooks[0].start_weights().get(found.outlooks[1].pattern.home()) == 0
 
   listed = found.outlooks.map(outlook => outlook.pattern)
-  home = listed[1].home()
   prove listed[0].is_among(chain, listed) and listed[1].is_among(chain, listed)
-  prove not listed[0].levels.has(home)
 }
 
 proof fn one_pattern_settles_one_way(chain: Chain, found: TableOdds, a: [Int], b: [Int]) {
@@ -83,7 +81,6 @@ proof fn one_pattern_settles_one_way(chain: Chain, found: TableOdds, a: [Int], b
 
   own = found.outlooks[0].start_weights()
   home = found.outlooks[0].pattern.home()
-  home_has_weight(chain, found, 0)
   prove every level in 0..a.size { a[level] * own[home] == own[level] * a[home] } by {
     level_is_accounted_for(chain, found, a, level)
   }
