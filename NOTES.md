@@ -4,13 +4,24 @@
 1. **What is a shortage?** Here it's a season in which the water runs out before irrigation and the
    table's release have both been met. The other readings, that irrigation alone went short or that
    the reservoir ended empty, are printed beside it, but the limit isn't applied to them. A table
-   that keeps this limit also keeps it for irrigation alone.
+   that keeps this limit also keeps it for irrigation alone. But one that always ends empty can be
+   recommended, if it never asks for more than there is.
 2. **Is the shortage limit for a season or for a year?** Here every season has to keep it by
-   itself. The spec doesn't say who sets the limit, so the plan has to give it.
+   itself, so twelve seasons at 10% keep a limit of 10% even if 72% of years have a shortage. The
+   spec doesn't say who sets the limit, so the plan has to give it.
 3. **What makes one table better than another?** Here it's more water through the turbine in an
    average year. The height of the water and the season's price of power aren't counted.
 4. **Is the water reserved for irrigation delivered or held back?** Here it's delivered: each
    season has an amount, which leaves the reservoir without passing through the turbine.
+5. **Should a `#` begin a comment wherever it is?** Here it does. So `inflows 2 2 #N/A 0 0`, pasted
+   from a spreadsheet, silently loses its last two years, which can change the recommendation, and
+   `table Option #2` is called "Option". The alternative is to refuse a `#` in the middle of a line
+   unless a space follows it, which would also refuse `capacity 6 #units`.
+6. **Does the limit apply to each year of a cycle?** Here it applies to the share of the years, so a
+   table that's certain to be short in every tenth year keeps a limit of 10%. The table's section
+   mentions the cycle, but the ranking doesn't. The alternative is to judge it by its worst year.
+7. **Should the limit be printed as it was written?** Here it's rounded like any other chance, so
+   without `--exact`, 0.125% is shown as "0.13%". The comparison uses the exact value.
 
 ## Rules that must always hold
 1. No water appears or vanishes. What a season starts with and receives is what it gives to the
@@ -30,7 +41,6 @@
   keeps the plan's order. Each table's odds are printed in the order of the ranking.
 - If a table has several patterns, each of its figures in the ranking is the worst of any pattern,
   so they may come from different ones. Every level from empty to full counts as a possible start.
-- Over a cycle of several years, a chance is the share of the years, and the limit applies to that.
 - Printed numbers are rounded to two places, with halves up. "0%" means impossible and "100%" means
   certain; what would only round to those is "<0.01%" or ">99.99%".
 - Every season needs an `irrigation` line, even if it's 0. A limit needs its `%` or its `/`.
@@ -44,4 +54,4 @@
 - A capacity of 0 is allowed, for a plant with no storage.
 - An amount can be at most 10^18, and the levels times the seasons at most 2^30. Both come from the
   machine, which would run out of memory well before the second. A capacity above 2,000 brings a
-  warning on standard error, and the work goes on.
+  warning on standard error, and the work goes on. Many seasons or tables bring no warning.
