@@ -226,6 +226,67 @@ test "inflows after a comment that ends in a bare carriage return aren't lost" w
   })
 }
 
+// With all four years counted, this table is short half the time.
+const two_dry_years = """
+  capacity 2
+  shortage limit 10%
+  season Dry
+    inflows 2 2 0 0
+    irrigation 1
+  table Steady
+    levels 0-2 release 1
+  """
+
+test "a # in a spreadsheet's row or in a name is refused" with scenarios {
+  (from, to, line, word) = each(
+    ("2 2 0 0", "2 2 #N/A 0 0", 4, "#N/A"),
+    ("2 2 0 0", "2 2 #DIV/0! 0 0", 4, "#DIV/0!"),
+    ("2 2 0 0", "2 2 ### 0 0", 4, "###"),
+    ("2 2 0 0", "2 2 0# 0 # four years", 4, "0#"),
+    ("Steady", "Option #2", 6, "#2"),
+    ("Steady", "C#", 6, "C#"),
+    ("capacity 2", "capacity 2 #units", 1, "#units"),
+  )
+  with_tool(() => {
+    expect run_command("-", input: two_dry_years.replace(from, to)) == CommandResult {
+      exit_code: 1,
+      stderr: "release-odds: line {line}: '{word}' has a '#' outside a comment; "
+        + "to make the rest of a line a comment, put a space on each side of the '#'\n",
+    }
+  })
+}
+
+test "comments leave the report as it is" with scenarios {
+  commented = """
+    #### A small scheme
+    capacity 2 #
+    shortage limit 10%\t#\tagreed in May
+    season Dry # the #1 worry
+      inflows 2 2 0 0 # 2019 was #N/A
+      #inflows 9 9
+      irrigation 1
+    table Steady # 2
+      levels 0-2 release 1
+    """
+  ending = """
+    Table Steady
+      From any level, years come to start at level 0.
+      Season  Shortage  Fields short  Empty  Spill  Turbine  Spilled
+      Dry       50.00%        50.00%   100%     0%     0.50     0.00  over the limit
+
+    Ranking
+      #  Table   Worst shortage  Turbine a year  Spilled a year  Limit
+      1  Steady          50.00%            0.50            0.00  broken
+
+    No table is recommended, because every one breaks the shortage limit.
+
+    """
+  with_tool(() => {
+    expect report_on(commented) == report_on(two_dry_years)
+    expect report_on(commented).ends_with(ending)
+  })
+}
+
 test "each failure has its message and exit code, and prints no report" with scenarios {
   with_tool(() => {
     expect run_command("-", input: "\nseason")
