@@ -112,6 +112,60 @@ test "a thousands separator isn't taken for the space between two amounts" {
   expect complaint("3 5", word).starts_with("5: '{word}' isn't a whole number")
 }
 
+// A word that doesn't belong, made of what spreadsheets and other formats use as marks.
+table Piece | text: Str {
+  hash      | "#"
+  digit     | "7"
+  missing   | "N/A"
+  slashes   | "//"
+  semicolon | ";"
+  no_break  | "\u{a0}"
+}
+
+data Stray { first: Piece, more: [Piece?; 2] }
+
+fn Stray.text(self) -> Text {
+  @first.text + @more.filter_map(piece => piece?.text).join("")
+}
+
+type Reading = accepted(Plan) | refused(Mistake)
+
+// How the sample is read when one of its lines is replaced by these words.
+fn reading_with(index: Int, words: [Text], space: Str) -> Reading {
+  var lines = sample.lines().map(line => "{line}")
+  lines[index] = space + words.join(space)
+  :accepted(parse(lines.join("\n")) catch mistake { return :refused(mistake) })
+}
+
+test "every word outside a comment is used or refused, and none inside one matters" (
+  strays: [Stray; 2],
+  uses_tabs: Bool,
+) {
+  space = if uses_tabs { "\t" } else { " " }
+  for index, line in sample.lines() {
+    own = line.words().map(word => "{word}")
+    for at in 0..=own.size {
+      words = own[..at] + [strays[0].text()] + own[at..] + ["#", strays[1].text()]
+      outside = words[..if words[0].starts_with("#") { 0 } else { words.find("#") else words.size }]
+      reading = reading_with(index, words, space)
+      expect reading == reading_with(index, outside, space)
+
+      if reading is :accepted(_) {
+        for left_out in 0..outside.size {
+          expect reading
+            != reading_with(index, outside[..left_out] + outside[left_out + 1..], space)
+        }
+      }
+
+      if outside.first_where(word => word.has('#')) is some(word) {
+        expect reading is :refused(mistake)
+          and mistake.line == index + 1
+          and mistake.message.starts_with("'{word}' has a '#' outside a comment")
+      }
+    }
+  }
+}
+
 test "nothing may be missing" {
   expect complaint("capacity 4", "") == "0: the plan has no 'capacity' line"
   expect complaint("shortage", "#") == "0: the plan has no 'shortage limit' line"
