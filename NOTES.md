@@ -13,14 +13,10 @@
    average year. The height of the water and the season's price of power aren't counted.
 4. **Is the water reserved for irrigation delivered or held back?** Here it's delivered: each
    season has an amount, which leaves the reservoir without passing through the turbine.
-5. **Should a `#` begin a comment wherever it is?** Here it does. So `inflows 2 2 #N/A 0 0`, pasted
-   from a spreadsheet, silently loses its last two years, which can change the recommendation, and
-   `table Option #2` is called "Option". The alternative is to refuse a `#` in the middle of a line
-   unless a space follows it, which would also refuse `capacity 6 #units`.
-6. **Does the limit apply to each year of a cycle?** Here it applies to the share of the years, so a
+5. **Does the limit apply to each year of a cycle?** Here it applies to the share of the years, so a
    table that's certain to be short in every tenth year keeps a limit of 10%. The table's section
    mentions the cycle, but the ranking doesn't. The alternative is to judge it by its worst year.
-7. **Should the limit be printed as it was written?** Here it's rounded like any other chance, so
+6. **Should the limit be printed as it was written?** Here it's rounded like any other chance, so
    without `--exact`, 0.125% is shown as "0.13%". The comparison uses the exact value.
 
 ## Rules that must always hold
@@ -32,6 +28,7 @@
 5. If any table keeps the limit, we're told the one of those that gives the turbine the most.
 6. If the long-run pattern depends on the starting level, the report says so.
 7. A plan with a mistake in it is refused, and nothing is guessed in its place.
+8. Every word of a plan outside a comment is either used or refused. None is dropped in silence.
 
 ## Other rules
 - A chance that's exactly at the limit keeps it. The comparison is exact, so a season can be marked
@@ -47,8 +44,9 @@
 - No two seasons, or two tables, may have names that differ only in case, in the kind or width of
   their spaces, or in invisible characters, and no name may be wholly invisible. Letters of two
   scripts count as different even if they look alike.
-- A name may be in any script, but `#` begins a comment. Numbers use the digits 0 to 9, with no
-  commas.
+- A name may be in any script. Numbers use the digits 0 to 9, with no commas.
+- Spaces and tabs separate words, but a no-break space doesn't, so a `#` beside one isn't a word by
+  itself.
 - Lines end in LF or CR LF. Any other line break in the middle of a line, such as a bare CR, is
   refused, even in a comment.
 - A capacity of 0 is allowed, for a plant with no storage.

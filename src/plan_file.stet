@@ -32,8 +32,7 @@ pub fn parse(text: Str) -> Plan {
   var draft = Draft {}
   for index, line in text.trim_prefix("\u{feff}").lines() {
     check_is_one_line(index + 1, line)
-    (content, _) = line.cut('#')
-    draft.read_line(index + 1, content.words().list())
+    draft.read_line(index + 1, without_comment(index + 1, line.words().list()))
   }
 
   draft.finish()
@@ -51,6 +50,20 @@ fn check_is_one_line(line: Int, text: Str) {
 
 fn is_unusual_break(char: Char) -> Bool {
   char is '\r' | '\u{b}' | '\u{c}' | '\u{85}' | '\u{2028}' | '\u{2029}'
+}
+
+// Spreadsheets write `#N/A` for a missing reading, so after a line's first word, only a `#` by
+// itself begins a comment.
+fn without_comment(line: Int, words: [Str]) -> [Str] {
+  if words is [first, ..] and first.starts_with("#") { return words[..0] }
+
+  content = words[..words.find("#") else words.size]
+  if content.first_where(word => word.has('#')) is some(word) {
+    advice = "to make the rest of a line a comment, put a space on each side of the '#'"
+    fail mistake(line, "'{word}' has a '#' outside a comment; {advice}")
+  }
+
+  content
 }
 
 fn Draft.read_line(edit self, line: Int, words: [Str]) {
