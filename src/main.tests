@@ -327,6 +327,66 @@ test "a large capacity brings a warning, and one that can't be searched is refus
   })
 }
 
+// An easy plan at any capacity, since every year ends empty.
+fn always_emptied(capacity: Int) -> Text {
+  "capacity {capacity}\nshortage limit 1/2\nseason Year\ninflows 6000 20000\nirrigation 6000\n"
+    + "table Open\nlevels 0-{capacity} release 14000"
+}
+
+test "a capacity of 5000 gets its report, and other amounts may be larger" with scenarios {
+  ending = """
+    Table Open
+      From any level, years come to start at level 0.
+      Season  Shortage  Fields short  Empty  Spill  Turbine  Spilled
+      Year      50.00%            0%   100%     0%  7000.00     0.00
+
+    Ranking
+      #  Table  Worst shortage  Turbine a year  Spilled a year  Limit
+      1  Open           50.00%         7000.00            0.00  kept
+
+    Recommended: Open
+
+    """
+  with_tool(() => {
+    result = run_command("-", input: always_emptied(5000))
+    expect result.exit_code == 0 and result.stderr.ends_with("try a larger unit of water\n")
+    expect result.stdout.starts_with("Capacity: 5,000 units\n") and result.stdout.ends_with(ending)
+  })
+}
+
+const capacity_refusal =
+  "release-odds: line 1: the capacity can be at most 5000; " + "try a larger unit of water\n"
+
+test "a capacity above 5000 is refused, as in a plan in cubic meters" with scenarios {
+  cubic_meters = """
+    capacity 200000
+    shortage limit 10%
+    season Monsoon
+    inflows 242201 319325 181033 274179 351931 228117 147364 297737 266219 203439
+    irrigation 20000
+    season Autumn
+    inflows 91537 127993 70464 106386 137090 89952 50034 117297 94363 83748
+    irrigation 20000
+    season Winter
+    inflows 39685 41674 25200 30501 50365 30416 18870 40150 36245 23548
+    irrigation 30000
+    season Spring
+    inflows 26915 40475 18644 33632 57174 28123 19058 33818 45663 23782
+    irrigation 50000
+    table Balanced
+    levels 0-49999 release 100000 30000 0 0
+    levels 50000-99999 release 120000 50000 20000 20000
+    levels 100000-200000 release 120000 70000 60000 60000
+    """
+  with_tool(() => {
+    // The easy plan comes first, so that this test can fail without using up the memory.
+    for plan in [always_emptied(5001), cubic_meters] {
+      expect run_command("-", input: plan)
+        == CommandResult { exit_code: 1, stderr: capacity_refusal }
+    }
+  })
+}
+
 test "a reader that goes away ends the tool with 141" with scenarios {
   with_tool(() => {
     process = start_command("plan")
