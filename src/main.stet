@@ -80,6 +80,9 @@ fn main() -> u8 {
       and if result == 1 { read_plan failed _ or check_size failed _ }
   }
 
+  // Memory grows with the square of the capacity, so no work begins on one above 5,000.
+  claim before ranking.rank_plan(plan) { plan.capacity <= 5000 }
+
   // What's printed is the report on the ranking of the plan that was read, and nothing else.
   claim before ranking.rank_plan(plan) { read_plan returned plan }
   claim before report.text(plan, ranked, _) { ranking.rank_plan(plan) returned ranked }

@@ -166,6 +166,28 @@ test "every word outside a comment is used or refused, and none inside one matte
   }
 }
 
+type AllowedCapacity = Int where 0 <= it <= 5000
+type HugeCapacity = u64 where it > 5000
+
+test "every capacity up to 5000 is accepted" (capacity: AllowedCapacity) {
+  plan = samples.plan_of(
+    "capacity {capacity}; season a; inflows 1; irrigation 0; table t; levels 0-{capacity} release 1"
+  )
+  expect plan.capacity == capacity
+}
+
+test "a larger capacity is refused, however long it is and whatever follows it" (
+  capacity: HugeCapacity,
+  zeros: u8,
+  small: SmallPlan,
+) {
+  rest = small.text().lines()[1..].join("\n")  // Its tables stop far short of the capacity.
+  for digits in ["{capacity}", "{capacity}" + "0".repeat(zeros)] {
+    expect complaint(sample, "capacity {digits}\n{rest}")
+      == "1: the capacity can be at most 5000; try a larger unit of water"
+  }
+}
+
 test "nothing may be missing" {
   expect complaint("capacity 4", "") == "0: the plan has no 'capacity' line"
   expect complaint("shortage", "#") == "0: the plan has no 'shortage limit' line"
