@@ -29,6 +29,7 @@
 6. If the long-run pattern depends on the starting level, the report says so.
 7. A plan with a mistake in it is refused, and nothing is guessed in its place.
 8. Every word of a plan outside a comment is either used or refused. None is dropped in silence.
+9. A capacity above 5,000 is refused before any work begins, whatever the seasons and tables.
 
 ## Other rules
 - A chance that's exactly at the limit keeps it. The comparison is exact, so a season can be marked
@@ -50,6 +51,6 @@
 - Lines end in LF or CR LF. Any other line break in the middle of a line, such as a bare CR, is
   refused, even in a comment.
 - A capacity of 0 is allowed, for a plant with no storage.
-- An amount can be at most 10^18, and the levels times the seasons at most 2^30. Both come from the
-  machine, which would run out of memory well before the second. A capacity above 2,000 brings a
-  warning on standard error, and the work goes on. Many seasons or tables bring no warning.
+- Any amount but the capacity can be at most 10^18, and the levels times the seasons at most 2^30.
+  Both come from the machine, which would run out of memory well before the second. Many seasons or
+  tables bring no warning.

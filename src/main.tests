@@ -307,7 +307,7 @@ fn always_full(capacity: Int) -> Text {
     + "table t\nlevels 0-{capacity} release 0"
 }
 
-test "a large capacity brings a warning, and one that can't be searched is refused" with scenarios {
+test "a large capacity brings a warning, and a huge one is refused" with scenarios {
   with_tool(() => {
     expect report_on(always_full(2000)).ends_with("Recommended: t\n")
 
@@ -318,11 +318,8 @@ test "a large capacity brings a warning, and one that can't be searched is refus
         + "try a larger unit of water\n"
 
     for capacity in [1 << 30, 1_000_000_000_000_000_000] {
-      expect run_command("-", input: always_full(capacity)) == CommandResult {
-        exit_code: 1,
-        stderr: "release-odds: there are too many levels to work through; "
-          + "try a larger unit of water\n",
-      }
+      expect run_command("-", input: always_full(capacity))
+        == CommandResult { exit_code: 1, stderr: capacity_refusal }
     }
   })
 }

@@ -3,8 +3,13 @@ import unicode
 import ./fraction { Fraction }
 import ./water { Units }
 
+// A larger capacity could use up a laptop's memory before anyone could stop the program.
+pub const max_capacity = 5000
+
+pub type Capacity = Int where 0 <= it <= max_capacity
+
 pub data Plan {
-  capacity: Units,
+  capacity: Capacity,
   shortage_limit: Fraction,
   seasons: List<Season>,  // in the order of the year
   tables: List<ReleaseTable>,

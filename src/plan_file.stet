@@ -1,6 +1,8 @@
 // Reads a plan from its text. README.md describes the format.
 import ./fraction { Fraction }
-import ./plan { Band, Plan, ReleaseTable, Season, appearance, can_be_told_apart }
+import ./plan {
+  Band, Capacity, Plan, ReleaseTable, Season, appearance, can_be_told_apart, max_capacity,
+}
 import ./water { Units, max_units }
 
 // `line` is none if the mistake is in the plan as a whole.
@@ -8,7 +10,7 @@ pub data Mistake { line: Int?, message: Text }
 
 // What has been read so far. Each part keeps its line's number, for the checks at the end.
 data Draft {
-  capacity: Units? = none,
+  capacity: Capacity? = none,
   shortage_limit: Fraction? = none,
   seasons: List<SeasonDraft> = [],
   tables: List<TableDraft> = [],
@@ -71,7 +73,7 @@ fn Draft.read_line(edit self, line: Int, words: [Str]) {
     [] => {}
     ["capacity", amount] => {
       if @capacity is not none { fail mistake(line, "the capacity is given twice") }
-      @capacity = parse_units(line, amount)
+      @capacity = parse_capacity(line, amount)
     }
     ["shortage", "limit", chance] => {
       if @shortage_limit is not none { fail mistake(line, "the shortage limit is given twice") }
@@ -122,6 +124,15 @@ fn Draft.open_season(edit self, line: Int) -> edit SeasonDraft fails Mistake {
 fn parse_units(line: Int, word: Str) -> Units {
   if word.to_u64() is some(number) and Units.of(number) is some(units) { return units }
   fail mistake(line, "'{word}' isn't a whole number from 0 to {max_units}")
+}
+
+fn parse_capacity(line: Int, word: Str) -> Capacity {
+  if word.to_u64() is some(number) and Capacity.of(number) is some(capacity) { return capacity }
+  if word.bytes.all(byte => byte.is_digit()) {
+    fail mistake(line, "the capacity can be at most {max_capacity}; try a larger unit of water")
+  }
+
+  fail mistake(line, "'{word}' isn't a whole number from 0 to {max_capacity}")
 }
 
 fn parse_name(line: Int, words: [Str]) -> Text {

@@ -107,6 +107,12 @@ test "an amount is a whole number that isn't negative" {
   expect complaint("3 5", word) == "5: '{word}' isn't a whole number from 0 to 1000000000000000000"
 }
 
+test "a capacity that isn't a whole number is refused with the capacity's own range" {
+  word = each("-1", "1.5", "1,200", "x")
+  expect complaint("capacity 4", "capacity {word}")
+    == "1: '{word}' isn't a whole number from 0 to 5000"
+}
+
 test "a thousands separator isn't taken for the space between two amounts" {
   word = each("1\u{a0}200", "1\u{202f}200")
   expect complaint("3 5", word).starts_with("5: '{word}' isn't a whole number")

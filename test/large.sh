@@ -31,3 +31,15 @@ PLAN
 "$PROGRAM" --exact walk.plan > out
 grep -Eqx ' +year +1/2002 +0 +1/1001 +1/2002 +2001/2002 +1/2002' out
 grep -qx 'Recommended: steady' out
+
+# The largest capacity is accepted, but with one season too many, 5,001 levels come to over 2^30.
+awk 'BEGIN {
+  print "capacity 5000\nshortage limit 0%"
+  for (season = 1; season <= 214706; season++) printf "season %d\ninflows 1\nirrigation 0\n", season
+  print "table t\nlevels 0-5000 release 0"
+}' > seasons.plan
+code=0
+"$PROGRAM" seasons.plan > out 2> err || code=$?
+[ "$code" = 1 ]
+[ ! -s out ]
+grep -qx 'release-odds: there are too many levels to work through; try a larger unit of water' err
