@@ -1,23 +1,7 @@
 # Notes
 
 ## Open questions about the spec
-1. **What is a shortage?** Here it's a season in which the water runs out before irrigation and the
-   table's release have both been met. The other readings, that irrigation alone went short or that
-   the reservoir ended empty, are printed beside it, but the limit isn't applied to them. A table
-   that keeps this limit also keeps it for irrigation alone. But one that always ends empty can be
-   recommended, if it never asks for more than there is.
-2. **Is the shortage limit for a season or for a year?** Here every season has to keep it by
-   itself, so twelve seasons at 10% keep a limit of 10% even if 72% of years have a shortage. The
-   spec doesn't say who sets the limit, so the plan has to give it.
-3. **What makes one table better than another?** Here it's more water through the turbine in an
-   average year. The height of the water and the season's price of power aren't counted.
-4. **Is the water reserved for irrigation delivered or held back?** Here it's delivered: each
-   season has an amount, which leaves the reservoir without passing through the turbine.
-5. **Does the limit apply to each year of a cycle?** Here it applies to the share of the years, so a
-   table that's certain to be short in every tenth year keeps a limit of 10%. The table's section
-   mentions the cycle, but the ranking doesn't. The alternative is to judge it by its worst year.
-6. **Should the limit be printed as it was written?** Here it's rounded like any other chance, so
-   without `--exact`, 0.125% is shown as "0.13%". The comparison uses the exact value.
+None.
 
 ## Rules that must always hold
 1. No water appears or vanishes. What a season starts with and receives is what it gives to the
@@ -32,6 +16,18 @@
 9. A capacity above 5,000 is refused before any work begins, whatever the seasons and tables.
 
 ## Other rules
+- A shortage is a season in which the water runs out before irrigation and the table's release have
+  both been met. The limit doesn't apply to ending empty, so a table that always ends empty can be
+  recommended, if it never asks for more than there is.
+- The plan gives the shortage limit, and each season has to keep it by itself. So twelve seasons at
+  10% keep a limit of 10%, even if 72% of years have a shortage.
+- A table is better if it puts more water through the turbine in an average year. The height of the
+  water and the season's price of power aren't counted.
+- Irrigation water is delivered: each season's amount leaves the reservoir without passing through
+  the turbine.
+- A cycle is judged by its share of the years, so a table that's certain to be short in every tenth
+  year keeps a limit of 10%. The table's section mentions the cycle, but the ranking doesn't.
+- The limit is printed like any other chance, so without `--exact`, 0.125% is shown as "0.13%".
 - A chance that's exactly at the limit keeps it. The comparison is exact, so a season can be marked
   "over the limit" although its rounded chance looks the same as the limit.
 - The tables that keep the limit are ranked by turbine water, then by worst shortage, then by spill.
