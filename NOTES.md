@@ -1,7 +1,9 @@
 # Notes
 
 ## Open questions about the spec
-None.
+1. **Is 5,000 low enough for a plan with many seasons?** Here any capacity up to that is worked on.
+   At 5,000, four seasons of ten inflows take 800 MB, but twelve of thirty take over 2.5 GB, which
+   may be too much for a small laptop. The alternative is a limit that counts the seasons too.
 
 ## Rules that must always hold
 1. No water appears or vanishes. What a season starts with and receives is what it gives to the
