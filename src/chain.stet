@@ -8,8 +8,13 @@ import ./plan { Plan, ReleaseTable }
 import ./water { Demand, Flow, Units }
 
 // One season under one table. `releases` has the turbine's release for each starting level.
-pub data Stage { capacity: Units, irrigation: Units, inflows: List<Units>, releases: List<Units> }
-  where releases.size == capacity + 1, inflows.size > 0
+pub data Stage {
+  capacity: Units,
+  irrigation: Units,
+  inflows: List<Units>,
+  releases: List<Units>,
+  need: Units? = none,
+} where releases.size == capacity + 1, inflows.size > 0
 
 pub data Chain { capacity: Units, stages: List<Stage> }
   where stages.size > 0, stages.all(stage => stage.capacity == capacity)
@@ -26,6 +31,7 @@ spec fn Stage.follows(self, plan: Plan, table: ReleaseTable, season: Int) -> Boo
 
   @inflows == plan.seasons[season].inflows
     and @irrigation == plan.seasons[season].irrigation
+    and @need == plan.seasons[season].need
     and every level, release in @releases { table.asks_for(release, season, level) }
 }
 
@@ -39,6 +45,7 @@ pub fn Chain.new(plan: Plan, table: ReleaseTable) -> Chain {
       irrigation: season.irrigation,
       inflows: season.inflows,
       releases: List.filled_by(plan.capacity + 1, level => table.release(index, level)),
+      need: season.need,
     })
   }
 

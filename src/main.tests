@@ -391,3 +391,45 @@ test "a reader that goes away ends the tool with 141" with scenarios {
     expect process.wait_for_exit(1m) == 141
   })
 }
+
+test "with needs, the report shows how often the village is short" with scenarios {
+  plan = """
+    capacity 2
+    shortage limit 11/18
+    season Year
+      inflows 0 2 4
+      irrigation 1
+      need 1
+    table Wait
+      levels 0-0 release 0
+      levels 1-2 release 2
+    """
+  expected = """
+    Capacity: 2 units
+    Shortage limit: 11/18 in each season
+
+    Shortage, Fields short, Empty and Spill are long-run chances. A shortage is when
+    the turbine or the fields get less than they ask for. Turbine and Spilled are
+    average units of water.
+    Village short is the chance that the village's need isn't met, a shortage too.
+
+    Table Wait
+      From any level, years come to start at levels 0-2.
+      Season  Shortage  Fields short  Village short  Empty  Spill  Turbine  Spilled
+      Year       11/18          5/36            1/2   5/12    1/4      8/9      1/4
+
+      The chance that each season starts at each level:
+      Level  Year
+          0  5/12
+          1   1/4
+          2   1/3
+
+    Ranking
+      #  Table  Worst shortage  Turbine a year  Spilled a year  Limit
+      1  Wait            11/18             8/9             1/4  kept
+
+    Recommended: Wait
+
+    """
+  with_tool(() => { expect report_on(plan, "--exact --levels") == expected })
+}

@@ -17,15 +17,17 @@ fn Model.new(small: SmallPlan, table: Int) -> Model {
   Model { plan, releases }
 }
 
-// `readings` are shortage, fields short, empty, spill, turbine units and spilled units.
+// `readings` are shortage, fields short, empty, spill, turbine units, spilled units and village
+// short.
 data Outcome { end_level: Int, readings: List<Int> }
 
 fn Model.live_season(self, season: Int, level: Int, inflow: Int) -> Outcome {
-  need = @plan.seasons[season].irrigation
+  irrigation = @plan.seasons[season].irrigation
+  need = @plan.seasons[season].need else 0
   release = @releases[season][level]
   var fields = 0, turbine = 0, stored = 0, spilled = 0
   for _ in 0..level + inflow {
-    if fields < need {
+    if fields < irrigation {
       fields += 1
     } else if turbine < release {
       turbine += 1
@@ -36,14 +38,15 @@ fn Model.live_season(self, season: Int, level: Int, inflow: Int) -> Outcome {
     }
   }
 
-  events = [fields + turbine < need + release, fields < need, stored == 0, spilled > 0]
-  Outcome { end_level: stored, readings: events.map(event => Int(event)) + [turbine, spilled] }
+  is_short = fields + turbine < irrigation + release or turbine < need
+  events = [is_short, fields < irrigation, stored == 0, spilled > 0].map(event => Int(event))
+  Outcome { end_level: stored, readings: events + [turbine, spilled, Int(turbine < need)] }
 }
 
 // Moves the levels' chances on by a season, and returns its mean readings.
 fn Model.pass_season(self, season: Int, edit chances: List<F64>) -> List<F64> {
   inflows = @plan.seasons[season].inflows
-  var next = List.filled(chances.size, 0.0), means = List.filled(6, 0.0)
+  var next = List.filled(chances.size, 0.0), means = List.filled(7, 0.0)
   for level, chance in chances {
     share = chance / F64(inflows.size)
     for inflow in inflows {
@@ -145,6 +148,7 @@ fn expect_same_odds(table: odds.TableOdds, model: Model) {
         season.spill,
         season.mean_turbine,
         season.mean_spill,
+        season.village_short else Fraction(0, 1),
       ]
       expect is_close(floats(found), model.pass_season(index, edit chances))
     }

@@ -22,6 +22,7 @@ pub data Outlook { pattern: Pattern, weights: List<Nat>, seasons: List<SeasonOdd
 pub data SeasonOdds {
   shortage: Fraction,
   fields_short: Fraction,
+  village_short: Fraction? = none,  // if the season has a need
   empty: Fraction,
   spill: Fraction,
   mean_turbine: Fraction,
@@ -88,6 +89,8 @@ spec fn SeasonOdds.is_for(self, stage: Stage, weights: [Int]) -> Bool {
   weights.size == stage.capacity + 1
     and is_mean(@shortage, stage, weights, :shortage)
     and is_mean(@fields_short, stage, weights, :fields_short)
+    and (@village_short is none) == (stage.need is none)
+    and (if @village_short is some(chance) { is_mean(chance, stage, weights, :village_short) })
     and is_mean(@empty, stage, weights, :empty)
     and is_mean(@spill, stage, weights, :spill)
     and is_mean(@mean_turbine, stage, weights, :turbine_units)
@@ -166,6 +169,7 @@ fn season_odds(stage: Stage, weights: [Nat]) -> SeasonOdds {
   SeasonOdds {
     shortage: mean(stage, weights, :shortage),
     fields_short: mean(stage, weights, :fields_short),
+    village_short: stage.need.map(_ => mean(stage, weights, :village_short)),
     empty: mean(stage, weights, :empty),
     spill: mean(stage, weights, :spill),
     mean_turbine: mean(stage, weights, :turbine_units),
@@ -174,7 +178,14 @@ fn season_odds(stage: Stage, weights: [Nat]) -> SeasonOdds {
 }
 
 // Something that can be read off one season. An event reads 1 or 0, so its mean is its chance.
-type Measure = shortage | fields_short | empty | spill | turbine_units | spilled_units
+type Measure =
+  | shortage
+  | fields_short
+  | village_short
+  | empty
+  | spill
+  | turbine_units
+  | spilled_units
 
 fn reading(stage: Stage, level: Int, inflow: Units, measure: Measure) -> Int {
   require 0 <= level <= stage.capacity
@@ -182,9 +193,12 @@ fn reading(stage: Stage, level: Int, inflow: Units, measure: Measure) -> Int {
 
   demand = stage.demand(level)
   flow = stage.flow(level, inflow)
+  are_fields_short = flow.irrigation < demand.irrigation
+  is_village_short = stage.need is some(need) and flow.turbine < need
   match measure {
-    :shortage => Int(flow.irrigation < demand.irrigation or flow.turbine < demand.turbine)
-    :fields_short => Int(flow.irrigation < demand.irrigation)
+    :shortage => Int(are_fields_short or is_village_short or flow.turbine < demand.turbine)
+    :fields_short => Int(are_fields_short)
+    :village_short => Int(is_village_short)
     :empty => Int(flow.end_level == 0)
     :spill => Int(flow.spill > 0)
     :turbine_units => flow.turbine
@@ -198,9 +212,14 @@ spec fn expected_reading(stage: Stage, level: Int, inflow: Int, measure: Measure
 
   after_fields = level + inflow - stage.irrigation
   after_turbine = after_fields - stage.releases[level]
+
+  // Either the water ran out, or the table asked for too little.
+  need = stage.need else 0
+  misses_need = need > 0 and (after_fields < need or stage.releases[level] < need)
   match measure {
-    :shortage => Int(after_turbine < 0)
+    :shortage => Int(after_turbine < 0 or misses_need)
     :fields_short => Int(after_fields < 0)
+    :village_short => Int(misses_need)
     :empty => Int(after_turbine <= 0 or stage.capacity == 0)
     :spill => Int(after_turbine > stage.capacity)
     :turbine_units => min(max(after_fields, 0), stage.releases[level])

@@ -31,6 +31,22 @@ test "with no storage, a season depends only on its own inflow" {
   expect exact_odds(assess(plan, plan.tables[0]).outlooks[0].seasons[0]) == "1/2 1/4 1 1/4 1/2"
 }
 
+test "the village is short if the water runs out or the table asks for too little" {
+  (need, release, shortage, village_short) = each(
+    (2, 2, "1/2", "1/2"),  // The driest year is short in three ways, and counts once.
+    (2, 1, "1", "1"),
+    (1, 3, "3/4", "1/4"),
+    (0, 0, "1/4", "0"),
+  )
+  plan = plan_of("""
+    capacity 0; season a; inflows 0 2 3 9; irrigation 1; need {need}
+    table t; level 0 release {release}
+    """)
+  season = assess(plan, plan.tables[0]).outlooks[0].seasons[0]
+  expect season.shortage.exact_text() == shortage
+  expect season.village_short.map(chance => chance.exact_text()) == village_short
+}
+
 test "the largest amounts can be added up" {
   most = water.max_units
   inflows = " {most}".repeat(20)

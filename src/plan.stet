@@ -13,10 +13,20 @@ pub data Plan {
   shortage_limit: Fraction,
   seasons: List<Season>,  // in the order of the year
   tables: List<ReleaseTable>,
-} where seasons.size > 0, tables.size > 0
+}
+  where seasons.size > 0,
+    tables.size > 0,
+    seasons.all(season => (season.need is none) == (seasons[0].need is none))
+
+pub fn Plan.has_needs(self) -> Bool { @seasons[0].need is not none }
 
 // Each observed inflow is as likely as any other, so one that's listed twice is twice as likely.
-pub data Season { name: Text, inflows: List<Units>, irrigation: Units } where inflows.size > 0
+pub data Season {
+  name: Text,
+  inflows: List<Units>,
+  irrigation: Units,
+  need: Units? = none,  // the turbine water that keeps the village supplied
+} where inflows.size > 0
 
 // Every level from 0 to the capacity is in exactly one band.
 pub data ReleaseTable { name: Text, bands: List<Band> }

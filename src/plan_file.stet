@@ -18,7 +18,15 @@ data Draft {
 }
 
 type Section = top | season | table
-data SeasonDraft { line: Int, name: Text, inflows: List<Units> = [], irrigation: Units? = none }
+
+data SeasonDraft {
+  line: Int,
+  name: Text,
+  inflows: List<Units> = [],
+  irrigation: Units? = none,
+  need: Units? = none,
+}
+
 data TableDraft { line: Int, name: Text, rows: List<Row> = [] }
 data Row { line: Int, band: Band }
 
@@ -93,6 +101,11 @@ fn Draft.read_line(edit self, line: Int, words: [Str]) {
       if season.irrigation is not none { fail mistake(line, "the irrigation is given twice") }
       season.irrigation = parse_units(line, amount)
     }
+    ["need", amount] => {
+      edit season = @open_season(line)
+      if season.need is not none { fail mistake(line, "the need is given twice") }
+      season.need = parse_units(line, amount)
+    }
     ["table", _, ..] => {
       @tables.push(TableDraft { line, name: parse_name(line, words[1..]) })
       @section = :table
@@ -100,6 +113,9 @@ fn Draft.read_line(edit self, line: Int, words: [Str]) {
     ["level" | "levels", range, "release", _, ..] => {
       if @section != :table { fail mistake(line, "this belongs under a 'table' line") }
       @tables[@tables.size - 1].rows.push(Row { line, band: parse_band(line, range, words[3..]) })
+    }
+    ["need", ..] => {
+      fail mistake(line, "expected {expected_form(words[0])}, not '{words.join(" ")}'")
     }
     else => fail mistake(line, "expected {expected_form(words[0])}")
   }
@@ -111,9 +127,10 @@ table expected_form(first_word: Str) -> Str {
   "season"            => "'season NAME'"
   "inflows"           => "'inflows UNITS ...'"
   "irrigation"        => "'irrigation UNITS'"
+  "need"              => "'need UNITS'"
   "table"             => "'table NAME'"
   "level" or "levels" => "'levels LOW-HIGH release UNITS ...'"
-  else                => "capacity, shortage limit, season, inflows, irrigation, table or levels"
+  else                => "capacity, shortage limit, season, inflows, irrigation, need, table or levels"
 }
 
 fn Draft.open_season(edit self, line: Int) -> edit SeasonDraft fails Mistake {
@@ -186,6 +203,8 @@ fn Draft.finish(self) -> Plan {
   check_names(@tables.map(table => table.name), @tables.map(table => table.line))
 
   seasons = @seasons.map(season => season.finish())
+  check_all_or_none(@seasons, "need", season => season.need is not none)
+
   tables = @tables.map(table => table.finish(capacity, seasons.size))
   Plan { capacity, shortage_limit, seasons, tables }
 }
@@ -193,7 +212,13 @@ fn Draft.finish(self) -> Plan {
 fn SeasonDraft.finish(self) -> Season {
   if @inflows.is_empty() { fail mistake(@line, "this season has no 'inflows' line") }
   irrigation = @irrigation else fail mistake(@line, "this season has no 'irrigation' line")
-  Season { name: @name, inflows: @inflows, irrigation }
+  Season { name: @name, inflows: @inflows, irrigation, need: @need }
+}
+
+fn check_all_or_none(seasons: [SeasonDraft], keyword: Str, has_line: fn(SeasonDraft) -> Bool) {
+  if seasons.any(has_line) and seasons.first_where(season => not has_line(season)) is some(season) {
+    fail mistake(season.line, "this season has no '{keyword}' line; if one has it, they all must")
+  }
 }
 
 fn TableDraft.finish(self, capacity: Units, season_count: Size) -> ReleaseTable {

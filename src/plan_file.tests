@@ -95,7 +95,7 @@ test "a line that can't be read is refused" {
   expect complaint("capacity 4", "capacity 4 units") == "1: expected 'capacity UNITS'"
   expect complaint("inflows 0 1", "inflows") == "10: expected 'inflows UNITS ...'"
   expect complaint("table", "tabel")
-    == "12: expected capacity, shortage limit, season, inflows, irrigation, table or levels"
+    == "12: expected capacity, shortage limit, season, inflows, irrigation, need, table or levels"
   expect complaint("10%", "0.1") == "2: '0.1' isn't a chance from 0% to 100%, such as 2.5% or 1/20"
   expect complaint("2-4", "4-2") == "13: the levels 4-2 run backward"
   expect complaint("2-4", "2-") == "13: '2-' isn't a level or a range of levels, such as 4 or 0-3"
@@ -306,4 +306,30 @@ test "a damaged plan is refused, or has a release for every level and season" (
       expect table.bands.count(band => band.low <= level <= band.high) == 1
     }
   }
+}
+
+// What's wrong with a plan whose two seasons also have these lines, each ended by a semicolon. The
+// first season is on line 3, and these lines of it begin at 6.
+fn complaint_with(wet: Str, dry: Str) -> Text {
+  text = "capacity 0; shortage limit 1%; season Wet; inflows 2; irrigation 0; {wet}"
+    + "season Dry; inflows 1; irrigation 0; {dry} table t; level 0 release 1"
+  complaint(sample, text.replace(";", "\n"))
+}
+
+test "a need is one whole amount" {
+  expect complaint_with("need 0;", "need 1000000000000000000;") == "accepted"
+  expect complaint_with("need;", "need 1;") == "6: expected 'need UNITS', not 'need'"
+  expect complaint_with("need 3 kW;", "need 1;") == "6: expected 'need UNITS', not 'need 3 kW'"
+
+  word = each("-1", "1.5", "x", "1000000000000000001")
+  expect complaint_with("need {word};", "need 1;")
+    == "6: '{word}' isn't a whole number from 0 to 1000000000000000000"
+}
+
+test "if one season has a need, each has just one" {
+  missing = "this season has no 'need' line; if one has it, they all must"
+  expect complaint_with("need 0;", "") == "7: {missing}"
+  expect complaint_with("", "need 0;") == "3: {missing}"
+  expect complaint_with("need 1; need 1;", "need 1;") == "7: the need is given twice"
+  expect complaint("level 0 release 0", "need 1") == "14: this belongs under a 'season' line"
 }

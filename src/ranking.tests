@@ -43,6 +43,14 @@ test "a table that's only safe from some starting levels isn't recommended" {
     == "modest trap -> modest"
 }
 
+test "a table that only supplies the village from some starting levels isn't recommended" {
+  expect verdict("""
+    capacity 3; season a; inflows 2; irrigation 0; need 1
+    table hoard; levels 0-2 release 2; level 3 release 0
+    """)
+    == "hoard -> none"
+}
+
 test "a table's turbine water is that of its worst pattern" {
   expect verdict("""
     capacity 3; season a; inflows 2; irrigation 0

@@ -64,7 +64,7 @@ proof fn joining_keeps_start(sections: [Text], index: Int, start: [u8]) {
 }
 
 fn introduction(plan: Plan, style: Style) -> Text {
-  """
+  var opening = """
     Capacity: {plan.capacity.with_noun("unit", "units")}
     Shortage limit: {style.chance(plan.shortage_limit)} in each season
 
@@ -73,6 +73,11 @@ fn introduction(plan: Plan, style: Style) -> Text {
     average units of water.
 
     """
+  if plan.has_needs() {
+    opening.add("Village short is the chance that the village's need isn't met, a shortage too.\n")
+  }
+
+  opening
 }
 
 fn table_section(plan: Plan, standing: Standing, style: Style) -> Text {
@@ -128,21 +133,22 @@ fn levels_text(levels: [Int]) -> Text {
 }
 
 fn season_grid(plan: Plan, outlook: Outlook, style: Style) -> Text {
-  var rows: List<List<Text>> = [
-    ["Season", "Shortage", "Fields short", "Empty", "Spill", "Turbine", "Spilled"],
-  ]
+  var header: List<Text> = ["Season", "Shortage", "Fields short"]
+  if plan.has_needs() { header.push("Village short") }
+  header.append(["Empty", "Spill", "Turbine", "Spilled"])
+
+  var rows: List<List<Text>> = [header]
   for index, season in outlook.seasons {
     var row: List<Text> = [plan.seasons[index].name]
-    for chance in [season.shortage, season.fields_short, season.empty, season.spill] {
-      row.push(style.chance(chance))
-    }
-
+    for chance in [season.shortage, season.fields_short] { row.push(style.chance(chance)) }
+    if season.village_short is some(chance) { row.push(style.chance(chance)) }
+    for chance in [season.empty, season.spill] { row.push(style.chance(chance)) }
     for amount in [season.mean_turbine, season.mean_spill] { row.push(style.amount(amount)) }
     if not season.shortage.is_at_most(plan.shortage_limit) { row.push("over the limit") }
     rows.push(row)
   }
 
-  grid(rows, [:left, :right, :right, :right, :right, :right, :right])
+  grid(rows, [Align.left] + List.filled(header.size - 1, Align.right))
 }
 
 // Leaves out the levels at which no season starts.

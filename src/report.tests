@@ -23,6 +23,8 @@ fn rows_under(section: Str, last_word: Str) -> List<Text> {
 
 fn exactly(values: [Fraction]) -> Text { values.map(value => value.exact_text()).join(" ") }
 
+fn if_any(figure: Fraction?) -> List<Fraction> { [figure].filter_map(given => given) }
+
 fn expect_outlook(section: Str, plan: Plan, table: TableOdds, outlook: Outlook) {
   pattern = outlook.pattern
   expect named_levels(rest_of_line(section, "ears come to start at ")) == pattern.levels
@@ -32,7 +34,8 @@ fn expect_outlook(section: Str, plan: Plan, table: TableOdds, outlook: Outlook) 
   season_rows = rows_under(section, "Spilled")
   expect season_rows.size == plan.seasons.size
   for index, season in outlook.seasons {
-    chances = exactly([season.shortage, season.fields_short, season.empty, season.spill])
+    shortages = [season.shortage, season.fields_short] + if_any(season.village_short)
+    chances = exactly(shortages + [season.empty, season.spill])
     means = exactly([season.mean_turbine, season.mean_spill])
     mark = if season.shortage.compare(plan.shortage_limit) > 0 { " over the limit" } else { "" }
     expect season_rows[index] == "{plan.seasons[index].name} {chances} {means}{mark}"

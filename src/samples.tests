@@ -11,6 +11,7 @@ pub type Few = Int where 0 <= it <= 5
 pub data SmallPlan {
   capacity: Few,
   limit_sixths: Sixths,
+  has_needs: Bool,
   season: SmallSeason,
   more_seasons: [SmallSeason?; 2],
   first_table: SmallTable,
@@ -18,7 +19,7 @@ pub data SmallPlan {
 }
 
 pub type Sixths = Int where 0 <= it <= 6
-pub data SmallSeason { inflow: Few, more_inflows: [Few?; 2], irrigation: Few }
+pub data SmallSeason { inflow: Few, more_inflows: [Few?; 2], irrigation: Few, need: Few }
 
 // There's an entry for each level. Level 0 always begins a row.
 pub data SmallTable { entries: [SmallEntry; 6], is_written_backward: Bool }
@@ -48,7 +49,12 @@ pub fn SmallPlan.plan(self) -> Plan {
       if more is some(inflow) { inflows.push(inflow) }
     }
 
-    seasons.push(Season { name: "s{index}", inflows, irrigation: season.irrigation / 2 })
+    seasons.push(Season {
+      name: "s{index}",
+      inflows,
+      irrigation: season.irrigation / 2,
+      need: if @has_needs { season.need / 2 } else { none },
+    })
   }
 
   for index, table in @tables() {
@@ -76,6 +82,7 @@ pub fn SmallPlan.text(self) -> Text {
     lines.push("season {season.name}")
     lines.push("inflows {spaced(season.inflows)}")
     lines.push("irrigation {season.irrigation}")
+    if season.need is some(need) { lines.push("need {need}") }
   }
 
   for index, table in plan.tables {
