@@ -23,15 +23,15 @@ None.
 ## Other rules
 - A shortage is a season in which the water runs out before irrigation and the table's release have
   both been met, or the turbine gets less than the village's need. A season that's short in several
-  ways counts once. The limit doesn't apply to ending empty, so a table that always ends empty can be
-  recommended, if it never asks for more than there is.
+  ways counts once. The limit doesn't apply to ending empty, so a table that always ends empty can
+  be recommended, if it never asks for more than there is.
 - A need doesn't raise the release, so a table that asks for less leaves the village short even when
   the reservoir is full. A need of 0 is always met, even when the fields are short.
-- The village's chance of being short is a long-run one, like the others. The first years after a low
-  start aren't judged by themselves.
+- The village's chance of being short is a long-run one, like the others. The first years after a
+  low start aren't judged by themselves.
 - Income comes from the water that the turbine really gets, at each level and inflow, and not from
-  the average. The units up to the need earn `price`, and the rest earn `surplus price` if the season
-  has one. So with a need of 0, every unit earns the surplus price.
+  the average. The units up to the need earn `price`, and the rest earn `surplus price` if the
+  season has one. So with a need of 0, every unit earns the surplus price.
 - The plan gives the shortage limit, and each season has to keep it by itself. So twelve seasons at
   10% keep a limit of 10%, even if 72% of years have a shortage.
 - A table is better if it earns more in an average year or, without prices, if it puts more water
@@ -46,8 +46,8 @@ None.
 - The tables that keep the limit are ranked by turbine water, then by worst shortage, then by spill.
   Those that break it follow, by worst shortage, then by turbine water, then by spill. A full tie
   keeps the plan's order. Each table's odds are printed in the order of the ranking.
-- With prices, even if they're all 0, yearly income takes the place of turbine water in both of those
-  orders, and turbine water settles no tie.
+- With prices, even if they're all 0, yearly income takes the place of turbine water in both of
+  those orders, and turbine water settles no tie.
 - If a table has several patterns, each of its figures in the ranking is the worst of any pattern,
   so they may come from different ones. Every level from empty to full counts as a possible start.
 - Printed numbers are rounded to two places, with halves up. "0%" means impossible and "100%" means
@@ -65,8 +65,8 @@ None.
   itself.
 - Lines end in LF or CR LF. Any other line break in the middle of a line, such as a bare CR, is
   refused, even in a comment.
-- A capacity of 0 is allowed, for a plant with no storage. The largest is 5,000, however many seasons
-  there are.
-- Any amount of water but the capacity can be at most 10^18, and the levels times the seasons at most
-  2^30. Both come from the machine, which would run out of memory well before the second. Many
+- A capacity of 0 is allowed, for a plant with no storage. The largest is 5,000, however many
+  seasons there are.
+- Any amount of water but the capacity can be at most 10^18, and the levels times the seasons at
+  most 2^30. Both come from the machine, which would run out of memory well before the second. Many
   seasons or tables bring no warning.

@@ -5,6 +5,7 @@
 import big { Nat }
 import ./fraction
 import ./plan { Plan, ReleaseTable }
+import ./tariff { Tariff }
 import ./water { Demand, Flow, Units }
 
 // One season under one table. `releases` has the turbine's release for each starting level.
@@ -14,6 +15,7 @@ pub data Stage {
   inflows: List<Units>,
   releases: List<Units>,
   need: Units? = none,
+  tariff: Tariff? = none,
 } where releases.size == capacity + 1, inflows.size > 0
 
 pub data Chain { capacity: Units, stages: List<Stage> }
@@ -32,6 +34,7 @@ spec fn Stage.follows(self, plan: Plan, table: ReleaseTable, season: Int) -> Boo
   @inflows == plan.seasons[season].inflows
     and @irrigation == plan.seasons[season].irrigation
     and @need == plan.seasons[season].need
+    and @tariff == plan.seasons[season].tariff
     and every level, release in @releases { table.asks_for(release, season, level) }
 }
 
@@ -46,6 +49,7 @@ pub fn Chain.new(plan: Plan, table: ReleaseTable) -> Chain {
       inflows: season.inflows,
       releases: List.filled_by(plan.capacity + 1, level => table.release(index, level)),
       need: season.need,
+      tariff: season.tariff,
     })
   }
 

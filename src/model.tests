@@ -17,19 +17,20 @@ fn Model.new(small: SmallPlan, table: Int) -> Model {
   Model { plan, releases }
 }
 
-// `readings` are shortage, fields short, empty, spill, turbine units, spilled units and village
-// short.
-data Outcome { end_level: Int, readings: List<Int> }
+// `readings` are shortage, fields short, empty, spill, turbine units, spilled units, village short
+// and income.
+data Outcome { end_level: Int, readings: List<F64> }
 
 fn Model.live_season(self, season: Int, level: Int, inflow: Int) -> Outcome {
   irrigation = @plan.seasons[season].irrigation
   need = @plan.seasons[season].need else 0
   release = @releases[season][level]
-  var fields = 0, turbine = 0, stored = 0, spilled = 0
+  var fields = 0, turbine = 0, stored = 0, spilled = 0, income = 0.0
   for _ in 0..level + inflow {
     if fields < irrigation {
       fields += 1
     } else if turbine < release {
+      income += @price(season, turbine)
       turbine += 1
     } else if stored < @plan.capacity {
       stored += 1
@@ -40,19 +41,27 @@ fn Model.live_season(self, season: Int, level: Int, inflow: Int) -> Outcome {
 
   is_short = fields + turbine < irrigation + release or turbine < need
   events = [is_short, fields < irrigation, stored == 0, spilled > 0].map(event => Int(event))
-  Outcome { end_level: stored, readings: events + [turbine, spilled, Int(turbine < need)] }
+  counts = events + [turbine, spilled, Int(turbine < need)]
+  Outcome { end_level: stored, readings: counts.map(count => F64(count)) + [income] }
+}
+
+// What the next unit earns, when the turbine has already had `so_far`.
+fn Model.price(self, season: Int, so_far: Int) -> F64 {
+  tariff = @plan.seasons[season].tariff else return 0.0
+  is_need_met = @plan.seasons[season].need is some(need) and so_far >= need
+  F64(if is_need_met { tariff.surplus_price else tariff.price } else { tariff.price })
 }
 
 // Moves the levels' chances on by a season, and returns its mean readings.
 fn Model.pass_season(self, season: Int, edit chances: List<F64>) -> List<F64> {
   inflows = @plan.seasons[season].inflows
-  var next = List.filled(chances.size, 0.0), means = List.filled(7, 0.0)
+  var next = List.filled(chances.size, 0.0), means = List.filled(8, 0.0)
   for level, chance in chances {
     share = chance / F64(inflows.size)
     for inflow in inflows {
       outcome = @live_season(season, level, inflow)
       next[outcome.end_level] += share
-      for index, reading in outcome.readings { means[index] += share * F64(reading) }
+      for index, reading in outcome.readings { means[index] += share * reading }
     }
   }
 
@@ -149,6 +158,7 @@ fn expect_same_odds(table: odds.TableOdds, model: Model) {
         season.mean_turbine,
         season.mean_spill,
         season.village_short else Fraction(0, 1),
+        season.mean_income else Fraction(0, 1),
       ]
       expect is_close(floats(found), model.pass_season(index, edit chances))
     }

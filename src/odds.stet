@@ -27,6 +27,7 @@ pub data SeasonOdds {
   spill: Fraction,
   mean_turbine: Fraction,
   mean_spill: Fraction,
+  mean_income: Fraction? = none,  // if the season has a price
 }
 
 // All that's claimed of a table's odds, in terms of the plan itself.
@@ -95,13 +96,16 @@ spec fn SeasonOdds.is_for(self, stage: Stage, weights: [Int]) -> Bool {
     and is_mean(@spill, stage, weights, :spill)
     and is_mean(@mean_turbine, stage, weights, :turbine_units)
     and is_mean(@mean_spill, stage, weights, :spilled_units)
+    and (@mean_income is none) == (stage.tariff is none)
+    and (if @mean_income is some(income) { is_mean(income, stage, weights, :income) })
 }
 
 spec fn is_mean(figure: Fraction, stage: Stage, weights: [Int], measure: Measure) -> Bool {
   require weights.size == stage.capacity + 1
 
+  scale = if measure is :income { 100 } else { 1 }
   figure.numerator.value() == weighted_readings(stage, weights, weights.size, measure)
-    and figure.denominator.value() == weights.sum() * stage.inflows.size
+    and figure.denominator.value() == weights.sum() * stage.inflows.size * scale
 }
 
 pub fn assess(plan: Plan, table: ReleaseTable) -> TableOdds {
@@ -174,6 +178,7 @@ fn season_odds(stage: Stage, weights: [Nat]) -> SeasonOdds {
     spill: mean(stage, weights, :spill),
     mean_turbine: mean(stage, weights, :turbine_units),
     mean_spill: mean(stage, weights, :spilled_units),
+    mean_income: stage.tariff.map(_ => mean(stage, weights, :income)),
   }
 }
 
@@ -186,15 +191,17 @@ type Measure =
   | spill
   | turbine_units
   | spilled_units
+  | income  // which is read in hundredths
 
-fn reading(stage: Stage, level: Int, inflow: Units, measure: Measure) -> Int {
+fn reading(stage: Stage, level: Int, inflow: Units, measure: Measure) -> i128 {
   require 0 <= level <= stage.capacity
   claim result == expected_reading(stage, level, inflow, measure) and result >= 0
 
   demand = stage.demand(level)
   flow = stage.flow(level, inflow)
+  need = stage.need else 0
   are_fields_short = flow.irrigation < demand.irrigation
-  is_village_short = stage.need is some(need) and flow.turbine < need
+  is_village_short = flow.turbine < need
   match measure {
     :shortage => Int(are_fields_short or is_village_short or flow.turbine < demand.turbine)
     :fields_short => Int(are_fields_short)
@@ -203,6 +210,7 @@ fn reading(stage: Stage, level: Int, inflow: Units, measure: Measure) -> Int {
     :spill => Int(flow.spill > 0)
     :turbine_units => flow.turbine
     :spilled_units => flow.spill
+    :income => stage.tariff?.income(flow.turbine, need) else 0
   }
 }
 
@@ -212,6 +220,7 @@ spec fn expected_reading(stage: Stage, level: Int, inflow: Int, measure: Measure
 
   after_fields = level + inflow - stage.irrigation
   after_turbine = after_fields - stage.releases[level]
+  turbine = min(max(after_fields, 0), stage.releases[level])
 
   // Either the water ran out, or the table asked for too little.
   need = stage.need else 0
@@ -222,8 +231,9 @@ spec fn expected_reading(stage: Stage, level: Int, inflow: Int, measure: Measure
     :village_short => Int(misses_need)
     :empty => Int(after_turbine <= 0 or stage.capacity == 0)
     :spill => Int(after_turbine > stage.capacity)
-    :turbine_units => min(max(after_fields, 0), stage.releases[level])
+    :turbine_units => turbine
     :spilled_units => max(after_turbine - stage.capacity, 0)
+    :income => if stage.tariff is some(tariff) { tariff.expected_income(turbine, need) } else { 0 }
   }
 }
 
@@ -236,11 +246,12 @@ fn mean(stage: Stage, weights: [Nat], measure: Measure) -> Fraction {
   for level, weight in weights {
     invariant numerator.value() == weighted_readings(stage, values(weights), level, measure)
 
-    readings = stage.inflows.sum(inflow => i128(reading(stage, level, inflow, measure)))
+    readings = stage.inflows.sum(inflow => reading(stage, level, inflow, measure))
     numerator = numerator.add(weight.mul(Integer.from_i128(readings).magnitude))
   }
 
-  Fraction { numerator, denominator: sum(weights).mul(nat(stage.inflows.size)) }
+  scale = if measure is :income { 100 } else { 1 }
+  Fraction { numerator, denominator: sum(weights).mul(nat(stage.inflows.size * scale)) }
 }
 
 // The weighted sum of the readings from the first `level_count` levels.

@@ -54,6 +54,16 @@ test "the largest amounts can be added up" {
   expect assess(plan, plan.tables[0]).outlooks[0].yearly_spill().exact_text() == "{most}"
 }
 
+test "the largest incomes can be added up" {
+  most = water.max_units
+  plan = plan_of("""
+    capacity 0; season a; inflows{" {most}".repeat(20)}; irrigation 0; price 1000000000
+    table t; level 0 release {most}
+    """)
+  income = assess(plan, plan.tables[0]).outlooks[0].seasons[0].mean_income
+  expect income?.exact_text() == "{most}000000000"
+}
+
 test "in the long run, as much water leaves as arrives" (small: SmallPlan) {
   plan = small.plan()
   arriving = fraction.sum(plan.seasons.map(season => {

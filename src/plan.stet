@@ -1,6 +1,7 @@
 // What the committee gives: the reservoir, its seasons and the tables to compare.
 import unicode
 import ./fraction { Fraction }
+import ./tariff { Tariff }
 import ./water { Units }
 
 // A larger capacity could use up a laptop's memory before anyone could stop the program.
@@ -16,9 +17,11 @@ pub data Plan {
 }
   where seasons.size > 0,
     tables.size > 0,
-    seasons.all(season => (season.need is none) == (seasons[0].need is none))
+    seasons.all(season => (season.need is none) == (seasons[0].need is none)),
+    seasons.all(season => (season.tariff is none) == (seasons[0].tariff is none))
 
 pub fn Plan.has_needs(self) -> Bool { @seasons[0].need is not none }
+pub fn Plan.has_prices(self) -> Bool { @seasons[0].tariff is not none }
 
 // Each observed inflow is as likely as any other, so one that's listed twice is twice as likely.
 pub data Season {
@@ -26,6 +29,7 @@ pub data Season {
   inflows: List<Units>,
   irrigation: Units,
   need: Units? = none,  // the turbine water that keeps the village supplied
+  tariff: Tariff? = none,
 } where inflows.size > 0
 
 // Every level from 0 to the capacity is in exactly one band.

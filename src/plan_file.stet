@@ -3,6 +3,7 @@ import ./fraction { Fraction }
 import ./plan {
   Band, Capacity, Plan, ReleaseTable, Season, appearance, can_be_told_apart, max_capacity,
 }
+import ./tariff { Price, Tariff, max_price }
 import ./water { Units, max_units }
 
 // `line` is none if the mistake is in the plan as a whole.
@@ -25,8 +26,11 @@ data SeasonDraft {
   inflows: List<Units> = [],
   irrigation: Units? = none,
   need: Units? = none,
+  price: Price? = none,
+  surplus: SurplusDraft? = none,
 }
 
+data SurplusDraft { line: Int, price: Price }
 data TableDraft { line: Int, name: Text, rows: List<Row> = [] }
 data Row { line: Int, band: Band }
 
@@ -106,6 +110,16 @@ fn Draft.read_line(edit self, line: Int, words: [Str]) {
       if season.need is not none { fail mistake(line, "the need is given twice") }
       season.need = parse_units(line, amount)
     }
+    ["price", amount] => {
+      edit season = @open_season(line)
+      if season.price is not none { fail mistake(line, "the price is given twice") }
+      season.price = parse_price(line, amount)
+    }
+    ["surplus", "price", amount] => {
+      edit season = @open_season(line)
+      if season.surplus is not none { fail mistake(line, "the surplus price is given twice") }
+      season.surplus = SurplusDraft { line, price: parse_price(line, amount) }
+    }
     ["table", _, ..] => {
       @tables.push(TableDraft { line, name: parse_name(line, words[1..]) })
       @section = :table
@@ -114,12 +128,15 @@ fn Draft.read_line(edit self, line: Int, words: [Str]) {
       if @section != :table { fail mistake(line, "this belongs under a 'table' line") }
       @tables[@tables.size - 1].rows.push(Row { line, band: parse_band(line, range, words[3..]) })
     }
-    ["need", ..] => {
+    ["need" | "price" | "surplus", ..] => {
       fail mistake(line, "expected {expected_form(words[0])}, not '{words.join(" ")}'")
     }
     else => fail mistake(line, "expected {expected_form(words[0])}")
   }
 }
+
+const keywords = "capacity, shortage limit, season, inflows, irrigation, need, "
+  + "price, surplus price, table or levels"
 
 table expected_form(first_word: Str) -> Str {
   "capacity"          => "'capacity UNITS'"
@@ -128,9 +145,11 @@ table expected_form(first_word: Str) -> Str {
   "inflows"           => "'inflows UNITS ...'"
   "irrigation"        => "'irrigation UNITS'"
   "need"              => "'need UNITS'"
+  "price"             => "'price AMOUNT'"
+  "surplus"           => "'surplus price AMOUNT'"
   "table"             => "'table NAME'"
   "level" or "levels" => "'levels LOW-HIGH release UNITS ...'"
-  else                => "capacity, shortage limit, season, inflows, irrigation, need, table or levels"
+  else                => keywords
 }
 
 fn Draft.open_season(edit self, line: Int) -> edit SeasonDraft fails Mistake {
@@ -150,6 +169,11 @@ fn parse_capacity(line: Int, word: Str) -> Capacity {
   }
 
   fail mistake(line, "'{word}' isn't a whole number from 0 to {max_capacity}")
+}
+
+fn parse_price(line: Int, word: Str) -> Price {
+  tariff.parse_price(word)
+    else fail mistake(line, "'{word}' isn't a price from 0 to {max_price}, such as 10, 4.8 or 8.40")
 }
 
 fn parse_name(line: Int, words: [Str]) -> Text {
@@ -204,6 +228,7 @@ fn Draft.finish(self) -> Plan {
 
   seasons = @seasons.map(season => season.finish())
   check_all_or_none(@seasons, "need", season => season.need is not none)
+  check_all_or_none(@seasons, "price", season => season.price is not none)
 
   tables = @tables.map(table => table.finish(capacity, seasons.size))
   Plan { capacity, shortage_limit, seasons, tables }
@@ -212,7 +237,20 @@ fn Draft.finish(self) -> Plan {
 fn SeasonDraft.finish(self) -> Season {
   if @inflows.is_empty() { fail mistake(@line, "this season has no 'inflows' line") }
   irrigation = @irrigation else fail mistake(@line, "this season has no 'irrigation' line")
-  Season { name: @name, inflows: @inflows, irrigation, need: @need }
+  Season { name: @name, inflows: @inflows, irrigation, need: @need, tariff: @tariff() }
+}
+
+fn SeasonDraft.tariff(self) -> Tariff? {
+  if @surplus is some(surplus) {
+    var missing = List<Text>()
+    if @need is none { missing.push("a 'need' line") }
+    if @price is none { missing.push("a 'price' line") }
+    if not missing.is_empty() {
+      fail mistake(surplus.line, "a surplus price requires {missing.join(" and ")} in its season")
+    }
+  }
+
+  Tariff { price: try @price, surplus_price: @surplus?.price }
 }
 
 fn check_all_or_none(seasons: [SeasonDraft], keyword: Str, has_line: fn(SeasonDraft) -> Bool) {

@@ -95,7 +95,8 @@ test "a line that can't be read is refused" {
   expect complaint("capacity 4", "capacity 4 units") == "1: expected 'capacity UNITS'"
   expect complaint("inflows 0 1", "inflows") == "10: expected 'inflows UNITS ...'"
   expect complaint("table", "tabel")
-    == "12: expected capacity, shortage limit, season, inflows, irrigation, need, table or levels"
+    == "12: expected capacity, shortage limit, season, inflows, irrigation, need, price, "
+      + "surplus price, table or levels"
   expect complaint("10%", "0.1") == "2: '0.1' isn't a chance from 0% to 100%, such as 2.5% or 1/20"
   expect complaint("2-4", "4-2") == "13: the levels 4-2 run backward"
   expect complaint("2-4", "2-") == "13: '2-' isn't a level or a range of levels, such as 4 or 0-3"
@@ -332,4 +333,85 @@ test "if one season has a need, each has just one" {
   expect complaint_with("", "need 0;") == "3: {missing}"
   expect complaint_with("need 1; need 1;", "need 1;") == "7: the need is given twice"
   expect complaint("level 0 release 0", "need 1") == "14: this belongs under a 'season' line"
+}
+
+test "a season's need and prices may come in any order" {
+  lines = ["need 3", "price 10", "surplus price 8.40", "inflows 1; irrigation 0"]
+  order = [each(0..4), each(0..4), each(0..4), each(0..4)]
+  if Set.of(order).size < 4 { return }
+
+  under = order.map(index => lines[index]).join(";")
+  season = samples.plan_of("capacity 0; season a; {under}; table t; level 0 release 1").seasons[0]
+  expect season.need == 3 and season.tariff == Tariff { price: 10, surplus_price: 8.40 }
+}
+
+test "a price is read exactly" (price: Price) {
+  written = price.text()
+  for word in [written, "00" + written, written.without_trailing_zeros()] {
+    expect parse_price(1, word) == price
+  }
+}
+
+test "a price is digits with at most two places, up to 1000000000" {
+  expect complaint_with("price 0;", "price 1000000000.00;") == "accepted"
+
+  word = each(
+    "4.805",
+    "4.800",
+    ".5",
+    "5.",
+    ".",
+    "1.2.3",
+    "4,80",
+    "1,000",
+    "-1",
+    "-0",
+    "+1",
+    "1.+5",
+    "1e3",
+    "Rs10",
+    "५",
+    "1000000000.01",
+    "1000000001",
+    "18446744073709551615",
+    "99999999999999999999999",
+  )
+  refusal = "'{word}' isn't a price from 0 to 1000000000, such as 10, 4.8 or 8.40"
+  expect complaint_with("price {word};", "price 1;") == "6: {refusal}"
+  expect complaint_with("need 1; price 1; surplus price {word};", "") == "8: {refusal}"
+}
+
+test "a price's line has no word too many or too few" {
+  (line, form) = each(
+    ("price", "price AMOUNT"),
+    ("price Rs 10", "price AMOUNT"),
+    ("surplus 8.40", "surplus price AMOUNT"),
+    ("surplus prize 8.40", "surplus price AMOUNT"),
+    ("surplus price", "surplus price AMOUNT"),
+    ("surplus price 8 40", "surplus price AMOUNT"),
+  )
+  expect complaint_with("{line};", "") == "6: expected '{form}', not '{line}'"
+}
+
+test "if one season has a price, each has just one" {
+  missing = "this season has no 'price' line; if one has it, they all must"
+  expect complaint_with("price 0;", "") == "7: {missing}"
+  expect complaint_with("", "price 0;") == "3: {missing}"
+  expect complaint_with("price 1; price 1;", "price 1;") == "7: the price is given twice"
+  expect complaint("level 0 release 0", "price 1") == "14: this belongs under a 'season' line"
+}
+
+test "a season may have one surplus price, beside both a need and a price" {
+  both = "need 1; price 1;"
+  expect complaint_with("{both} surplus price 2;", both) == "accepted"
+  expect complaint_with("{both} surplus price 2; surplus price 2;", both)
+    == "9: the surplus price is given twice"
+  expect complaint_with("price 1; surplus price 2;", "price 1;")
+    == "7: a surplus price requires a 'need' line in its season"
+  expect complaint_with("need 1; surplus price 2;", "need 1;")
+    == "7: a surplus price requires a 'price' line in its season"
+  expect complaint_with("surplus price 2;", "")
+    == "6: a surplus price requires a 'need' line and a 'price' line in its season"
+  expect complaint("level 0 release 0", "surplus price 1")
+    == "14: this belongs under a 'season' line"
 }

@@ -77,6 +77,10 @@ fn introduction(plan: Plan, style: Style) -> Text {
     opening.add("Village short is the chance that the village's need isn't met, a shortage too.\n")
   }
 
+  if plan.has_prices() {
+    opening.add("Income is what the turbine earns on average.\n")
+  }
+
   opening
 }
 
@@ -136,6 +140,7 @@ fn season_grid(plan: Plan, outlook: Outlook, style: Style) -> Text {
   var header: List<Text> = ["Season", "Shortage", "Fields short"]
   if plan.has_needs() { header.push("Village short") }
   header.append(["Empty", "Spill", "Turbine", "Spilled"])
+  if plan.has_prices() { header.push("Income") }
 
   var rows: List<List<Text>> = [header]
   for index, season in outlook.seasons {
@@ -144,6 +149,7 @@ fn season_grid(plan: Plan, outlook: Outlook, style: Style) -> Text {
     if season.village_short is some(chance) { row.push(style.chance(chance)) }
     for chance in [season.empty, season.spill] { row.push(style.chance(chance)) }
     for amount in [season.mean_turbine, season.mean_spill] { row.push(style.amount(amount)) }
+    if season.mean_income is some(income) { row.push(style.amount(income)) }
     if not season.shortage.is_at_most(plan.shortage_limit) { row.push("over the limit") }
     rows.push(row)
   }

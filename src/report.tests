@@ -31,12 +31,12 @@ fn expect_outlook(section: Str, plan: Plan, table: TableOdds, outlook: Outlook) 
   expect rest_of_line(section, "The level follows a ").cut('-').0
     == if pattern.period > 1 { "{pattern.period}" } else { "" }
 
-  season_rows = rows_under(section, "Spilled")
+  season_rows = rows_under(section, if plan.has_prices() { "Income" } else { "Spilled" })
   expect season_rows.size == plan.seasons.size
   for index, season in outlook.seasons {
     shortages = [season.shortage, season.fields_short] + if_any(season.village_short)
     chances = exactly(shortages + [season.empty, season.spill])
-    means = exactly([season.mean_turbine, season.mean_spill])
+    means = exactly([season.mean_turbine, season.mean_spill] + if_any(season.mean_income))
     mark = if season.shortage.compare(plan.shortage_limit) > 0 { " over the limit" } else { "" }
     expect season_rows[index] == "{plan.seasons[index].name} {chances} {means}{mark}"
   }

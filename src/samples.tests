@@ -3,6 +3,7 @@ import ./chain { Chain }
 import ./fraction { Fraction }
 import ./plan { Band, Plan, ReleaseTable, Season }
 import ./plan_file
+import ./tariff { Price, Tariff }
 import ./water { Units }
 
 pub type Few = Int where 0 <= it <= 5
@@ -12,6 +13,7 @@ pub data SmallPlan {
   capacity: Few,
   limit_sixths: Sixths,
   has_needs: Bool,
+  has_prices: Bool,
   season: SmallSeason,
   more_seasons: [SmallSeason?; 2],
   first_table: SmallTable,
@@ -19,7 +21,18 @@ pub data SmallPlan {
 }
 
 pub type Sixths = Int where 0 <= it <= 6
-pub data SmallSeason { inflow: Few, more_inflows: [Few?; 2], irrigation: Few, need: Few }
+
+// `price` and `surplus_price` are positions in `prices`.
+pub data SmallSeason {
+  inflow: Few,
+  more_inflows: [Few?; 2],
+  irrigation: Few,
+  need: Few,
+  price: Few,
+  surplus_price: Few?,
+}
+
+const prices: List<Price> = [1, 0, 0.01, 4.80, 3.25, 10]
 
 // There's an entry for each level. Level 0 always begins a row.
 pub data SmallTable { entries: [SmallEntry; 6], is_written_backward: Bool }
@@ -49,11 +62,22 @@ pub fn SmallPlan.plan(self) -> Plan {
       if more is some(inflow) { inflows.push(inflow) }
     }
 
+    surplus_price: Price? = if @has_needs {
+      season.surplus_price.map(at => prices[at])
+    } else {
+      none
+    }
+
     seasons.push(Season {
       name: "s{index}",
       inflows,
       irrigation: season.irrigation / 2,
       need: if @has_needs { season.need / 2 } else { none },
+      tariff: if @has_prices {
+        Tariff { price: prices[season.price], surplus_price }
+      } else {
+        none
+      },
     })
   }
 
@@ -83,6 +107,10 @@ pub fn SmallPlan.text(self) -> Text {
     lines.push("inflows {spaced(season.inflows)}")
     lines.push("irrigation {season.irrigation}")
     if season.need is some(need) { lines.push("need {need}") }
+    if season.tariff is some(tariff) {
+      lines.push("price {tariff.price}")
+      if tariff.surplus_price is some(price) { lines.push("surplus price {price}") }
+    }
   }
 
   for index, table in plan.tables {
