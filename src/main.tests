@@ -163,13 +163,14 @@ fn printed_ranking(printed: Str) -> List<PrintedRow> {
   (grid, _) = (ranking_and_after else panic("there's a ranking")).cut_text("\n\n")
   grid.lines()[1..].map(line => {
     words = line.words().list()
+    verdict = words.find_where(word => word is "kept" | "broken") else panic("a row has a verdict")
     PrintedRow {
       table: whole_number(words[1].trim_prefix("t")),
-      figures: words[2..5].map(word => {
+      figures: words[2..verdict].map(word => {
         (above, below) = word.cut('/')
         (whole_number(above), whole_number(below else "1"))
       }),
-      is_kept: words[5] == "kept",
+      is_kept: words[verdict] == "kept",
       has_warning: line.contains("depends on the starting level"),
     }
   })
@@ -181,12 +182,15 @@ fn difference(a: (Int, Int), b: (Int, Int)) -> i128 { i128(a.0) * b.1 - i128(b.0
 fn is_rightly_above(upper: PrintedRow, lower: PrintedRow) -> Bool {
   if upper.is_kept != lower.is_kept { return upper.is_kept }
   less_shortage = difference(lower.figures[0], upper.figures[0])
-  more_turbine = difference(upper.figures[1], lower.figures[1])
-  less_spill = difference(lower.figures[2], upper.figures[2])
+
+  // The second figure is the income if there are prices, and otherwise the turbine water.
+  more_benefit = difference(upper.figures[1], lower.figures[1])
+  last = upper.figures.size - 1
+  less_spill = difference(lower.figures[last], upper.figures[last])
   leads = if upper.is_kept {
-    [more_turbine, less_shortage, less_spill]
+    [more_benefit, less_shortage, less_spill]
   } else {
-    [less_shortage, more_turbine, less_spill]
+    [less_shortage, more_benefit, less_spill]
   }
 
   if leads.first_where(lead => lead != 0) is some(lead) { return lead > 0 }

@@ -91,21 +91,29 @@ fn Model.far_future(self) -> List<List<F64>> {
   rows
 }
 
-// The worst shortage, the least yearly turbine water and the most yearly spill, from any start.
+// The worst shortage, the least yearly income if there are prices, the least yearly turbine water
+// and the most yearly spill, from any start.
 pub fn worst_figures(small: SmallPlan, table: Int) -> List<F64> {
   model = Model(small, table)
   var worst_shortage = 0.0, least_turbine = F64.infinity(), most_spill = 0.0
+  var least_income = F64.infinity()
   for row in model.far_future() {
-    var chances = copy row, turbine = 0.0, spill = 0.0
+    var chances = copy row, turbine = 0.0, spill = 0.0, income = 0.0
     for season in 0..model.plan.seasons.size {
       means = model.pass_season(season, edit chances)
       worst_shortage = max(worst_shortage, means[0])
       turbine += means[4]
       spill += means[5]
+      income += means[7]
     }
 
+    least_income = min(least_income, income)
     least_turbine = min(least_turbine, turbine)
     most_spill = max(most_spill, spill)
+  }
+
+  if small.has_prices {
+    return [worst_shortage, least_income, least_turbine, most_spill]
   }
 
   [worst_shortage, least_turbine, most_spill]

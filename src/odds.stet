@@ -283,3 +283,14 @@ pub fn Outlook.yearly_spill(self) -> Fraction {
 
   fraction.sum(@seasons.map(season => season.mean_spill))
 }
+
+// This is none if the plan has no prices.
+pub fn Outlook.yearly_income(self) -> Fraction? {
+  claim (result is none) == every season in @seasons { season.mean_income is none }
+  claim if result is some(income) {
+    income.equals(fraction.plain_sum(@seasons.filter_map(season => season.mean_income)))
+  }
+
+  incomes = @seasons.filter_map(season => season.mean_income)
+  if incomes.is_empty() { none } else { fraction.sum(incomes) }
+}

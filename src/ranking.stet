@@ -8,6 +8,7 @@ pub data Standing {
   odds: TableOdds,
   keeps_limit: Bool,
   worst_shortage: Fraction,  // in any season
+  least_income: Fraction?,   // in an average year, if the plan has prices
   least_turbine: Fraction,   // in an average year
   most_spill: Fraction,      // in an average year
 }
@@ -32,16 +33,21 @@ spec fn has_worst_shortage(standing: Standing) -> Bool {
 spec fn is_less(a: Fraction, b: Fraction) -> Bool { not at_most(b, a) }
 spec fn is_same(a: Fraction, b: Fraction) -> Bool { at_most(a, b) and at_most(b, a) }
 
+// What the committee wants most of: income if there are prices, and otherwise turbine water.
+spec fn benefit(standing: Standing) -> Fraction {
+  if standing.least_income is some(income) { income } else { standing.least_turbine }
+}
+
 // The order that NOTES.md gives. Two tables tie if neither is better than the other.
 spec fn is_better(a: Standing, b: Standing) -> Bool {
   if a.keeps_limit != b.keeps_limit { return a.keeps_limit }
 
-  same_turbine = is_same(a.least_turbine, b.least_turbine)
+  same_benefit = is_same(benefit(a), benefit(b))
   same_shortage = is_same(a.worst_shortage, b.worst_shortage)
-  if same_turbine and same_shortage {
+  if same_benefit and same_shortage {
     is_less(a.most_spill, b.most_spill)
-  } else if same_shortage or (a.keeps_limit and not same_turbine) {
-    is_less(b.least_turbine, a.least_turbine)
+  } else if same_shortage or (a.keeps_limit and not same_benefit) {
+    is_less(benefit(b), benefit(a))
   } else {
     is_less(a.worst_shortage, b.worst_shortage)
   }
@@ -96,11 +102,10 @@ pub fn rank(tables: [TableOdds], limit: Fraction) -> Ranking {
     name == result.standings[0].odds.name and never_breaks(result.standings[0].odds, limit)
   }
 
-  // If a table keeps the limit, then one is recommended, and it gives the turbine at least as much.
+  // If a table keeps the limit, then one is recommended, and its benefit is at least as great.
   claim every other in result.standings {
     if never_breaks(other.odds, limit) {
-      result.recommended is not none
-        and at_most(other.least_turbine, result.standings[0].least_turbine)
+      result.recommended is not none and at_most(benefit(other), benefit(result.standings[0]))
     }
   }
 
@@ -117,6 +122,15 @@ fn judge(table: TableOdds, limit: Fraction) -> Standing {
   // The turbine is credited with what the worst pattern gives it.
   claim every outlook in table.outlooks { at_most(result.least_turbine, outlook.yearly_turbine()) }
   claim any outlook in table.outlooks { result.least_turbine == outlook.yearly_turbine() }
+
+  // So is the income, though its worst pattern may be another one.
+  claim every outlook in table.outlooks {
+    if outlook.yearly_income() is some(income) {
+      result.least_income is some(least) and at_most(least, income)
+    }
+  }
+
+  claim any outlook in table.outlooks { result.least_income == outlook.yearly_income() }
 
   // The shortage and the spill are the worst of any pattern too.
   claim has_worst_shortage(result)
@@ -136,31 +150,33 @@ fn judge(table: TableOdds, limit: Fraction) -> Standing {
     outlook.seasons.map(season => season.shortage).has(worst_shortage)
   }
 
+  incomes = table.outlooks.filter_map(outlook => outlook.yearly_income())
   Standing {
     odds: table,
     keeps_limit: table.outlooks.all(outlook => {
       outlook.seasons.all(season => season.shortage.is_at_most(limit))
     }),
     worst_shortage,
+    least_income: if incomes.is_empty() { none } else { fraction.least(incomes) },
     least_turbine: fraction.least(table.outlooks.map(outlook => outlook.yearly_turbine())),
     most_spill: fraction.greatest(table.outlooks.map(outlook => outlook.yearly_spill())),
   }
 }
 
-// Tables that keep the limit come first, by their turbine water, and the others follow by how
-// near they come to keeping it.
+// Tables that keep the limit come first, by their income or else their turbine water, and the
+// others follow by how near they come to keeping it.
 fn is_ahead(a: Standing, b: Standing) -> Bool {
   claim result == is_better(a, b)
 
   if a.keeps_limit != b.keeps_limit { return a.keeps_limit }
 
-  by_turbine = b.least_turbine.compare(a.least_turbine)
+  by_benefit = (b.least_income else b.least_turbine).compare(a.least_income else a.least_turbine)
   by_shortage = a.worst_shortage.compare(b.worst_shortage)
   by_spill = a.most_spill.compare(b.most_spill)
   if a.keeps_limit {
-    (by_turbine, by_shortage, by_spill) < (0, 0, 0)
+    (by_benefit, by_shortage, by_spill) < (0, 0, 0)
   } else {
-    (by_shortage, by_turbine, by_spill) < (0, 0, 0)
+    (by_shortage, by_benefit, by_spill) < (0, 0, 0)
   }
 }
 

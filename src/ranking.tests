@@ -70,12 +70,34 @@ test "a tie goes to the smaller shortage, and then to the table that's listed fi
     == "z y risky -> z"
 }
 
+test "a table's income is that of the pattern that earns least, whatever its water" {
+  // From empty, `uneven` sells 2 cheap units a year. From full, it sells 1 dear one.
+  ranked = rank_plan(plan_of("""
+    capacity 2; season wet; inflows 2; irrigation 0; price 1
+    season dry; inflows 0; irrigation 0; price 5
+    table uneven; level 0 release 2 0; levels 1-2 release 0 1
+    table steady; levels 0-2 release 0 1
+    """))
+  expect ranked.recommended == "steady"
+  expect ranked.standings[1].least_income?.exact_text() == "2"
+  expect ranked.standings[1].least_turbine.exact_text() == "1"
+}
+
+test "prices of 0 are still prices, so turbine water doesn't come first" {
+  expect verdict("""
+    capacity 0; season a; inflows 1 2 3 4; irrigation 0; price 0
+    table more; level 0 release 2
+    table safer; level 0 release 1
+    """)
+    == "safer more -> safer"
+}
+
 // Made-up odds, in halves, so that tables often tie on one count or on several.
 type Halves = Int where 0 <= it <= 2
-data Figures { shortage: Halves, turbine: Halves, spill: Halves }
+data Figures { shortage: Halves, turbine: Halves, spill: Halves, income: Halves }
 
 // A table with a pattern for each of these, whose year has one season.
-fn made_up_table(name: Str, figures: [Figures]) -> TableOdds {
+fn made_up_table(name: Str, figures: [Figures], has_prices: Bool) -> TableOdds {
   unused = Fraction(0, 1)
   outlooks = figures.map(each_pattern => Outlook {
     pattern: Pattern { levels: [0], period: 1, certain_starts: [0], possible_starts: [] },
@@ -88,6 +110,7 @@ fn made_up_table(name: Str, figures: [Figures]) -> TableOdds {
         spill: unused,
         mean_turbine: Fraction(each_pattern.turbine, 2),
         mean_spill: Fraction(each_pattern.spill, 2),
+        mean_income: if has_prices { Fraction(each_pattern.income, 2) } else { none },
       },
     ],
   })
@@ -97,45 +120,52 @@ fn made_up_table(name: Str, figures: [Figures]) -> TableOdds {
 }
 
 // The tables' positions in the plan, best first, under a limit of `limit` halves.
-fn order_of(tables: [List<Figures>], limit: Halves) -> List<Text> {
-  made_up = List.filled_by(tables.size, index => made_up_table("{index}", tables[index]))
+fn order_of(tables: [List<Figures>], limit: Halves, has_prices: Bool) -> List<Text> {
+  made_up =
+    List.filled_by(tables.size, index => made_up_table("{index}", tables[index], has_prices))
   rank(made_up, Fraction(limit, 2)).standings.map(standing => standing.odds.name)
 }
 
 // The order that NOTES.md gives, as a key that sorts the best first.
-fn sort_key(figures: [Figures], limit: Halves) -> List<Int> {
-  var shortage = 0, turbine = 2, spill = 0
+fn sort_key(figures: [Figures], limit: Halves, has_prices: Bool) -> List<Int> {
+  var shortage = 0, benefit = 2, spill = 0
   for pattern in figures {
     shortage = max(shortage, pattern.shortage)
-    turbine = min(turbine, pattern.turbine)
+    benefit = min(benefit, if has_prices { pattern.income } else { pattern.turbine })
     spill = max(spill, pattern.spill)
   }
 
-  if shortage <= limit { [0, -turbine, shortage, spill] } else { [1, shortage, -turbine, spill] }
+  if shortage <= limit { [0, -benefit, shortage, spill] } else { [1, shortage, -benefit, spill] }
 }
 
-fn expect_notes_order(tables: [List<Figures>], limit: Halves) {
+fn expect_notes_order(tables: [List<Figures>], limit: Halves, has_prices: Bool) {
   positions = List.filled_by(tables.size, index => index)
-  expect order_of(tables, limit)
-    == positions.sorted_by(index => sort_key(tables[index], limit)).map(index => "{index}")
+  expect order_of(tables, limit, has_prices)
+    == positions
+      .sorted_by(index => sort_key(tables[index], limit, has_prices))
+      .map(index => "{index}")
 }
 
 fn all_figures() -> List<Figures> {
-  List.filled_by(27, n => Figures { shortage: n % 3, turbine: n / 3 % 3, spill: n / 9 })
+  List.filled_by(81, n => {
+    Figures { shortage: n % 3, turbine: n / 3 % 3, spill: n / 9 % 3, income: n / 27 }
+  })
 }
 
 test "any two tables are put in the order that NOTES.md gives" {
   limit = each(0..3)
+  has_prices = each(false, true)
   for first in all_figures() {
-    for second in all_figures() { expect_notes_order([[first], [second]], limit) }
+    for second in all_figures() { expect_notes_order([[first], [second]], limit, has_prices) }
   }
 }
 
 test "each figure is the worst of any pattern, whichever comes first" {
   for first in all_figures() {
     for second in all_figures() {
-      standing = judge(made_up_table("t", [first, second]), Fraction(1, 2))
+      standing = judge(made_up_table("t", [first, second], true), Fraction(1, 2))
       expect standing.worst_shortage == Fraction(max(first.shortage, second.shortage), 2)
+      expect standing.least_income == Fraction(min(first.income, second.income), 2)
       expect standing.least_turbine == Fraction(min(first.turbine, second.turbine), 2)
       expect standing.most_spill == Fraction(max(first.spill, second.spill), 2)
     }
@@ -145,8 +175,12 @@ test "each figure is the worst of any pattern, whichever comes first" {
 type SomeFigures = List<Figures> where 1 <= it.size <= 3
 type SomeTables = List<SomeFigures> where it.size > 0
 
-test "many tables are put in the order that NOTES.md gives" (tables: SomeTables, limit: Halves) {
-  expect_notes_order(tables.map(figures => copy figures[..]), limit)
+test "many tables are put in the order that NOTES.md gives" (
+  tables: SomeTables,
+  limit: Halves,
+  has_prices: Bool,
+) {
+  expect_notes_order(tables.map(figures => copy figures[..]), limit, has_prices)
 }
 
 // Ranks the plan under the runtime's cap on memory, and returns how many patterns were found.

@@ -38,7 +38,7 @@ pub fn text(plan: Plan, ranked: Ranking, style: Style) -> Text {
 
   var sections: List<Text> = [introduction(plan, style)]
   for standing in ranked.standings { sections.push(table_section(plan, standing, style)) }
-  sections.push(ranking_section(ranked, style))
+  sections.push(ranking_section(plan, ranked, style))
   sections.push(conclusion(ranked))
   prove every index, standing in ranked.standings {
     if standing.odds.outlooks.size > 1 { sections.join("\n").contains(warning(standing.odds.name)) }
@@ -174,24 +174,22 @@ fn level_grid(plan: Plan, by_season: [List<Fraction>], style: Style) -> Text {
     + grid(rows, List.filled(plan.seasons.size + 1, Align.right))
 }
 
-fn ranking_section(ranked: Ranking, style: Style) -> Text {
-  var rows: List<List<Text>> = [
-    ["#", "Table", "Worst shortage", "Turbine a year", "Spilled a year", "Limit"],
-  ]
+fn ranking_section(plan: Plan, ranked: Ranking, style: Style) -> Text {
+  var figures: List<Text> = ["Worst shortage"]
+  if plan.has_prices() { figures.push("Income a year") }
+  figures.append(["Turbine a year", "Spilled a year"])
+
+  var rows: List<List<Text>> = [["#", "Table"] + figures + ["Limit"]]
   for index, standing in ranked.standings {
-    var row: List<Text> = [
-      "{index + 1}",
-      standing.odds.name,
-      style.chance(standing.worst_shortage),
-      style.amount(standing.least_turbine),
-      style.amount(standing.most_spill),
-      if standing.keeps_limit { "kept" } else { "broken" },
-    ]
+    var row: List<Text> = ["{index + 1}", standing.odds.name, style.chance(standing.worst_shortage)]
+    if standing.least_income is some(income) { row.push(style.amount(income)) }
+    for amount in [standing.least_turbine, standing.most_spill] { row.push(style.amount(amount)) }
+    row.push(if standing.keeps_limit { "kept" } else { "broken" })
     if standing.odds.outlooks.size > 1 { row.push("depends on the starting level (worst shown)") }
     rows.push(row)
   }
 
-  "Ranking\n" + grid(rows, [:right, :left, :right, :right, :right])
+  "Ranking\n" + grid(rows, [Align.right, :left] + List.filled(figures.size, Align.right))
 }
 
 fn conclusion(ranked: Ranking) -> Text {

@@ -87,12 +87,12 @@ fn expect_ranking_rows(plan: Plan, is_exact: Bool) {
   rows = rows_under(printed, "Limit")
   expect rows.size == ranked.standings.size
   for index, standing in ranked.standings {
-    (shortage, turbine, spill) =
-      (standing.worst_shortage, standing.least_turbine, standing.most_spill)
+    shortage = standing.worst_shortage
+    amounts = if_any(standing.least_income) + [standing.least_turbine, standing.most_spill]
     figures = if is_exact {
-      exactly([shortage, turbine, spill])
+      exactly([shortage] + amounts)
     } else {
-      "{shortage.percent_text()} {turbine.decimal_text()} {spill.decimal_text()}"
+      "{shortage.percent_text()} {amounts.map(amount => amount.decimal_text()).join(" ")}"
     }
 
     verdict = if shortage.compare(limit) > 0 { "broken" } else { "kept" }
