@@ -128,28 +128,27 @@ fn Draft.read_line(edit self, line: Int, words: [Str]) {
       if @section != :table { fail mistake(line, "this belongs under a 'table' line") }
       @tables[@tables.size - 1].rows.push(Row { line, band: parse_band(line, range, words[3..]) })
     }
-    ["need" | "price" | "surplus", ..] => {
-      fail mistake(line, "expected {expected_form(words[0])}, not '{words.join(" ")}'")
-    }
-    else => fail mistake(line, "expected {expected_form(words[0])}")
+    else => fail mistake(line, "expected {expectation(words)}")
   }
 }
 
-const keywords = "capacity, shortage limit, season, inflows, irrigation, need, "
-  + "price, surplus price, table or levels"
-
-table expected_form(first_word: Str) -> Str {
-  "capacity"          => "'capacity UNITS'"
-  "shortage"          => "'shortage limit CHANCE'"
-  "season"            => "'season NAME'"
-  "inflows"           => "'inflows UNITS ...'"
-  "irrigation"        => "'irrigation UNITS'"
-  "need"              => "'need UNITS'"
-  "price"             => "'price AMOUNT'"
-  "surplus"           => "'surplus price AMOUNT'"
-  "table"             => "'table NAME'"
-  "level" or "levels" => "'levels LOW-HIGH release UNITS ...'"
-  else                => keywords
+// What a line that can't be read should have been.
+fn expectation(words: [Str]) -> Text {
+  written = words.join(" ")
+  match words[0] {
+    "capacity" => "'capacity UNITS'"
+    "shortage" => "'shortage limit CHANCE'"
+    "season" => "'season NAME'"
+    "inflows" => "'inflows UNITS ...'"
+    "irrigation" => "'irrigation UNITS'"
+    "need" => "'need UNITS', not '{written}'"
+    "price" => "'price AMOUNT', not '{written}'"
+    "surplus" => "'surplus price AMOUNT', not '{written}'"
+    "table" => "'table NAME'"
+    "level" | "levels" => "'levels LOW-HIGH release UNITS ...'"
+    unknown => "capacity, shortage limit, season, inflows, irrigation, need, price, "
+      + "surplus price, table or levels, not '{unknown}'"
+  }
 }
 
 fn Draft.open_season(edit self, line: Int) -> edit SeasonDraft fails Mistake {

@@ -96,7 +96,7 @@ test "a line that can't be read is refused" {
   expect complaint("inflows 0 1", "inflows") == "10: expected 'inflows UNITS ...'"
   expect complaint("table", "tabel")
     == "12: expected capacity, shortage limit, season, inflows, irrigation, need, price, "
-      + "surplus price, table or levels"
+      + "surplus price, table or levels, not 'tabel'"
   expect complaint("10%", "0.1") == "2: '0.1' isn't a chance from 0% to 100%, such as 2.5% or 1/20"
   expect complaint("2-4", "4-2") == "13: the levels 4-2 run backward"
   expect complaint("2-4", "2-") == "13: '2-' isn't a level or a range of levels, such as 4 or 0-3"
@@ -391,6 +391,12 @@ test "a price's line has no word too many or too few" {
     ("surplus price 8 40", "surplus price AMOUNT"),
   )
   expect complaint_with("{line};", "") == "6: expected '{form}', not '{line}'"
+}
+
+test "a misspelled need or price is named" {
+  word = each("needs", "Need", "prize", "surplus-price")
+  found = complaint_with("{word} 3;", "")
+  expect found.starts_with("6: expected ") and found.ends_with(", not '{word}'")
 }
 
 test "if one season has a price, each has just one" {
