@@ -87,3 +87,25 @@ test "in the long run, as much water leaves as arrives" (small: SmallPlan) {
     expect leaving.compare(arriving) == 0
   }
 }
+
+// Every pattern, level and figure that's about the water alone.
+fn water_figures(plan: Plan) -> List<(Pattern, List<List<Fraction>>)> {
+  plan.tables.flat_map(table => {
+    found = assess(plan, table)
+    found.outlooks.map(outlook => {
+      by_season: List<List<Fraction>> = outlook.seasons.map(season => {
+        [season.fields_short, season.empty, season.spill, season.mean_turbine, season.mean_spill]
+      })
+
+      (outlook.pattern, found.level_chances(outlook) + by_season)
+    })
+  })
+}
+
+test "needs and prices move no water" (small: SmallPlan) {
+  plain = SmallPlan { ..small, has_needs: false, has_prices: false }
+  for (has_needs, has_prices) in [(true, false), (false, true), (true, true)] {
+    expect water_figures(SmallPlan { ..small, has_needs, has_prices }.plan())
+      == water_figures(plain.plan())
+  }
+}
