@@ -71,6 +71,12 @@ pub fn Stage.flow(self, level: Int, inflow: Units) -> Flow {
   claim result.end_level <= @capacity
   claim if result.turbine > 0 { result.irrigation == @irrigation }
 
+  // A need or a price moves no water.
+  claim result == water.share(@capacity, level, inflow, Demand {
+    irrigation: @irrigation,
+    turbine: @releases[level],
+  })
+
   water.share(@capacity, level, inflow, @demand(level))
 }
 

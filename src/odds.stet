@@ -3,7 +3,7 @@ part proofs/odds
 
 import big { Integer, Nat }
 import ./chain { Chain, Stage, Weights, are_in_proportion, total, values }
-import ./fraction { Fraction, nat }
+import ./fraction { Fraction, at_most, nat }
 import ./patterns { Pattern }
 import ./plan { Plan, ReleaseTable }
 import ./routes { leads_to }
@@ -37,6 +37,22 @@ pub spec fn TableOdds.are_odds_of(self, plan: Plan, table: ReleaseTable) -> Bool
     and @chain.follows(plan, table)
     and @is_for(@chain)
     and @misses_nothing(@chain)
+}
+
+// Each season has the figures that the plan calls for, and the village is never short more often
+// than there's a shortage.
+pub spec fn TableOdds.counts_needs_and_prices(self, plan: Plan) -> Bool {
+  every outlook in @outlooks {
+    every season in outlook.seasons {
+      (season.village_short is not none) == plan.has_needs()
+        and (season.mean_income is not none) == plan.has_prices()
+        and season.counts_village()
+    }
+  }
+}
+
+spec fn SeasonOdds.counts_village(self) -> Bool {
+  if @village_short is some(chance) { at_most(chance, @shortage) }
 }
 
 // There are several outlooks if the long run depends on the starting level, and only then. And the
@@ -92,6 +108,7 @@ spec fn SeasonOdds.is_for(self, stage: Stage, weights: [Int]) -> Bool {
     and is_mean(@fields_short, stage, weights, :fields_short)
     and (@village_short is none) == (stage.need is none)
     and (if @village_short is some(chance) { is_mean(chance, stage, weights, :village_short) })
+    and @counts_village()
     and is_mean(@empty, stage, weights, :empty)
     and is_mean(@spill, stage, weights, :spill)
     and is_mean(@mean_turbine, stage, weights, :turbine_units)
@@ -110,6 +127,7 @@ spec fn is_mean(figure: Fraction, stage: Stage, weights: [Int], measure: Measure
 
 pub fn assess(plan: Plan, table: ReleaseTable) -> TableOdds {
   claim result.are_odds_of(plan, table)
+  claim result.counts_needs_and_prices(plan)
 
   chain = Chain(plan, table)
   outlooks = patterns.find(chain).map(pattern => outlook(chain, pattern))
@@ -168,8 +186,10 @@ fn shares(weights: [Nat]) -> List<Fraction> {
 }
 
 fn season_odds(stage: Stage, weights: [Nat]) -> SeasonOdds {
+  require weights.size == stage.capacity + 1
   claim result.is_for(stage, values(weights))
 
+  proof village_short_is_shortage(stage, values(weights), weights.size)
   SeasonOdds {
     shortage: mean(stage, weights, :shortage),
     fields_short: mean(stage, weights, :fields_short),
@@ -247,6 +267,7 @@ fn mean(stage: Stage, weights: [Nat], measure: Measure) -> Fraction {
     invariant numerator.value() == weighted_readings(stage, values(weights), level, measure)
 
     readings = stage.inflows.sum(inflow => reading(stage, level, inflow, measure))
+    prove readings == stage.inflows.sum(inflow => expected_reading(stage, level, inflow, measure))
     numerator = numerator.add(weight.mul(Integer.from_i128(readings).magnitude))
   }
 

@@ -230,10 +230,14 @@ fn Draft.finish(self) -> Plan {
   check_all_or_none(@seasons, "price", season => season.price is not none)
 
   tables = @tables.map(table => table.finish(capacity, seasons.size))
+  prove seasons.map(season => season.name) == @seasons.map(season => season.name)
+  prove tables.map(table => table.name) == @tables.map(table => table.name)
   Plan { capacity, shortage_limit, seasons, tables }
 }
 
 fn SeasonDraft.finish(self) -> Season {
+  claim if succeeds { result.name == @name }
+
   if @inflows.is_empty() { fail mistake(@line, "this season has no 'inflows' line") }
   irrigation = @irrigation else fail mistake(@line, "this season has no 'irrigation' line")
   Season { name: @name, inflows: @inflows, irrigation, need: @need, tariff: @tariff() }

@@ -23,6 +23,17 @@ spec fn never_breaks(table: TableOdds, limit: Fraction) -> Bool {
   }
 }
 
+spec fn supplies_village(table: TableOdds, plan: Plan) -> Bool {
+  opaque
+  every outlook in table.outlooks {
+    every season in outlook.seasons {
+      if plan.has_needs() {
+        season.village_short is some(chance) and at_most(chance, plan.shortage_limit)
+      }
+    }
+  }
+}
+
 // Each figure is that of some pattern, and no pattern's is worse.
 spec fn has_worst_shortage(standing: Standing) -> Bool {
   never_breaks(standing.odds, standing.worst_shortage) and any outlook in standing.odds.outlooks {
@@ -80,12 +91,45 @@ pub fn rank_plan(plan: Plan) -> Ranking {
       and any table in plan.tables { first.are_odds_of(plan, table) }
   }
 
+  // Whatever it earns, it doesn't leave the village short more often than the limit allows.
+  claim if result.recommended is not none { supplies_village(result.standings[0].odds, plan) }
+
+  // Income counts for every table if there are prices, and for none otherwise. No table that keeps
+  // the limit does better than the first.
+  claim every standing in result.standings {
+    (standing.least_income is not none) == plan.has_prices()
+      and if standing.keeps_limit { at_most(benefit(standing), benefit(result.standings[0])) }
+  }
+
   assessed = plan.tables.map(table => odds.assess(plan, table))
   ranked = rank(assessed, plan.shortage_limit)
 
   // First place goes to odds that were worked out here.
   prove assessed.has(ranked.standings[0].odds)
+  proof keeping_limit_supplies_village(ranked.standings[0].odds, plan)
+  prove every standing in ranked.standings {
+    (standing.least_income is not none) == plan.has_prices()
+  } by {
+    prove assessed.has(standing.odds)
+    prices_give_income(standing, plan)
+  }
+
   ranked
+}
+
+proof fn prices_give_income(standing: Standing, plan: Plan) {
+  require standing.odds.counts_needs_and_prices(plan)
+  require standing == judge(standing.odds, plan.shortage_limit)
+  claim (standing.least_income is not none) == plan.has_prices()
+
+  prove every outlook in standing.odds.outlooks {
+    (outlook.seasons[0].mean_income is not none) == plan.has_prices()
+  }
+}
+
+proof fn keeping_limit_supplies_village(table: TableOdds, plan: Plan) {
+  require table.counts_needs_and_prices(plan)
+  claim if never_breaks(table, plan.shortage_limit) { supplies_village(table, plan) }
 }
 
 pub fn rank(tables: [TableOdds], limit: Fraction) -> Ranking {
