@@ -110,7 +110,6 @@ pub fn rank_plan(plan: Plan) -> Ranking {
   prove every standing in ranked.standings {
     (standing.least_income is not none) == plan.has_prices()
   } by {
-    prove assessed.has(standing.odds)
     prices_give_income(standing, plan)
   }
 
