@@ -32,6 +32,20 @@ PLAN
 grep -Eqx ' +year +1/2002 +0 +1/1001 +1/2002 +2001/2002 +1/2002' out
 grep -qx 'Recommended: steady' out
 
+# The largest capacity, amounts and prices. In each of 12 seasons, half of the 30 years fill the
+# turbine with 10^18 units, and the rest bring nothing. All but the last unit earn 0.01.
+awk 'BEGIN {
+  print "capacity 5000\nshortage limit 50%"
+  for (season = 1; season <= 12; season++) {
+    print "season " season "\nirrigation 0\nneed 999999999999999999"
+    print "price 0.01\nsurplus price 1000000000"
+    for (pair = 1; pair <= 15; pair++) print "inflows 0 1000000000000000000"
+  }
+  print "table all\nlevels 0-5000 release 1000000000000000000"
+}' > prices.plan
+"$PROGRAM" prices.plan > out 2> err
+grep -Eqx ' +1 +all +50.00% +60000005999999999.94 +6000000000000000000.00 +0.00 +kept' out
+
 # The largest capacity is accepted, but with one season too many, 5,001 levels come to over 2^30.
 awk 'BEGIN {
   print "capacity 5000\nshortage limit 0%"

@@ -22,6 +22,9 @@ example="$(dirname "$0")/../examples/village.plan"
 expect_exit 0 "$PROGRAM" "$example"
 expect_text out 'Recommended: Balanced'
 
+expect_exit 0 "$PROGRAM" "$(dirname "$0")/../examples/prices.plan"
+expect_text out 'Recommended: Cautious'
+
 sed 's/levels 5-9 /levels 6-9 /' "$example" > gap.plan
 expect_exit 1 "$PROGRAM" gap.plan
 expect_text err 'this table has no row for level 5'
