@@ -1,7 +1,11 @@
 # Notes
 
 ## Open questions about the spec
-None.
+- What should the report say when the table in use breaks the shortage limit? The ticket on
+  `in use` stays with that table whenever the gain is within the margin, but rules 4 and 10, and
+  SPEC.md, never recommend such a table. Those rules are kept. So whatever the gain, the report ends
+  with "Recommended: FIRST (in place of IN USE)" or, if every table breaks the limit, recommends
+  none. The last line doesn't give the reason, which the ranking shows as "broken".
 
 ## Rules that must always hold
 1. No water appears or vanishes. What a season starts with and receives is what it gives to the
@@ -9,8 +13,9 @@ None.
 2. The turbine gets nothing until the fields have all of their water.
 3. The odds are exact. Nothing is rounded until it's printed.
 4. A table that breaks the shortage limit is never recommended, whatever level we start from.
-5. If any table keeps the limit, we're told the one of those that earns the most or, without prices,
-   that gives the turbine the most.
+5. If any table keeps the limit, the ranking begins with the one of those that earns the most or,
+   without prices, that gives the turbine the most. That one is recommended, unless the table in use
+   keeps the limit too, and the gain over it is no more than the margin. Then we stay with it.
 6. If the long-run pattern depends on the starting level, the report says so.
 7. A plan with a mistake in it is refused, and nothing is guessed in its place.
 8. Every word of a plan outside a comment is either used or refused. None is dropped in silence.
@@ -19,6 +24,9 @@ None.
     any starting level, is never recommended, whatever it earns.
 11. Needs and prices move no water. They change no level's chance, nor Fields short, Empty, Spill,
     Turbine or Spilled.
+12. The gain is compared with the margin exactly, before any rounding.
+13. `in use` and `margin` change no odds and nothing in the ranking. They add one line to the
+    report's opening, and can change its last line.
 
 ## Other rules
 - A shortage is a season in which the water runs out before irrigation and the table's release have
@@ -50,6 +58,13 @@ None.
   those orders, and turbine water settles no tie.
 - If a table has several patterns, each of its figures in the ranking is the worst of any pattern,
   so they may come from different ones. Every level from empty to full counts as a possible start.
+- The gain and the margin are worked out from the ranking's figures, so each table with several
+  patterns counts at its worst, whichever pattern the reservoir is in today.
+- Only income or, without prices, turbine water counts as a gain. Fewer shortages or less spill
+  never make a change worth it, so long as the table in use keeps the limit.
+- A change is always to the ranking's first table, even if another is also beyond the margin.
+- A margin is from 0% to 100%, like the limit. Neither `in use` nor `margin` ends the season or
+  table that it stands in, and a `margin` with no `in use` is reported at its own line.
 - Printed numbers are rounded to two places, with halves up. "0%" means impossible and "100%" means
   certain; what would only round to those is "<0.01%" or ">99.99%".
 - Every season needs an `irrigation` line, even if it's 0. A limit needs its `%` or its `/`.
