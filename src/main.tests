@@ -682,3 +682,17 @@ test "a missing or badly written price is refused, with its line" with scenarios
       == CommandResult { exit_code: 1, stderr: "release-odds: {message}\n" }
   })
 }
+
+test "the table in use and its margin are shown under the limit" with scenarios {
+  (margin, options, shown) = each(
+    ("", "", "0%"),
+    ("margin 1/8", "", "12.50%"),
+    ("margin 0.001%", "", "<0.01%"),
+    ("", "--exact", "0"),
+    ("margin 12.5%", "--exact", "1/8"),
+  )
+  with_tool(() => {
+    expect report_on("{two_seasons}; in use STEADY; {margin}", options)
+      .contains(" in each season\nIn use: steady, with a margin of {shown}\n\nShortage, ")
+  })
+}

@@ -14,14 +14,20 @@ pub data Plan {
   shortage_limit: Fraction,
   seasons: List<Season>,  // in the order of the year
   tables: List<ReleaseTable>,
+  in_use: InUse? = none,
 }
   where seasons.size > 0,
     tables.size > 0,
     seasons.all(season => (season.need is none) == (seasons[0].need is none)),
-    seasons.all(season => (season.tariff is none) == (seasons[0].tariff is none))
+    seasons.all(season => (season.tariff is none) == (seasons[0].tariff is none)),
+    in_use is not some(current) or tables.any(table => table.name == current.name)
 
 pub fn Plan.has_needs(self) -> Bool { @seasons[0].need is not none }
 pub fn Plan.has_prices(self) -> Bool { @seasons[0].tariff is not none }
+
+// The table that's followed today, in its own spelling. A change has to gain more than `margin`,
+// which is a share of that table's figure.
+pub data InUse { name: Text, margin: Fraction }
 
 // Each observed inflow is as likely as any other, so one that's listed twice is twice as likely.
 pub data Season {

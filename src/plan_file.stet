@@ -1,7 +1,7 @@
 // Reads a plan from its text. README.md describes the format.
 import ./fraction { Fraction }
 import ./plan {
-  Band, Capacity, Plan, ReleaseTable, Season, appearance, can_be_told_apart, max_capacity,
+  Band, Capacity, InUse, Plan, ReleaseTable, Season, appearance, can_be_told_apart, max_capacity,
 }
 import ./tariff { Price, Tariff, max_price }
 import ./water { Units, max_units }
@@ -13,6 +13,8 @@ pub data Mistake { line: Int?, message: Text }
 data Draft {
   capacity: Capacity? = none,
   shortage_limit: Fraction? = none,
+  in_use: InUseDraft? = none,
+  margin: MarginDraft? = none,
   seasons: List<SeasonDraft> = [],
   tables: List<TableDraft> = [],
   section: Section = :top,
@@ -30,6 +32,8 @@ data SeasonDraft {
   surplus: SurplusDraft? = none,
 }
 
+data InUseDraft { line: Int, name: Text }
+data MarginDraft { line: Int, share: Fraction }
 data SurplusDraft { line: Int, price: Price }
 data TableDraft { line: Int, name: Text, rows: List<Row> = [] }
 data Row { line: Int, band: Band }
@@ -92,6 +96,16 @@ fn Draft.read_line(edit self, line: Int, words: [Str]) {
       @shortage_limit = fraction.parse_chance(chance)
         else fail mistake(line, "'{chance}' isn't a chance from 0% to 100%, such as 2.5% or 1/20")
     }
+    ["in", "use", _, ..] => {
+      if @in_use is not none { fail mistake(line, "the table in use is given twice") }
+      @in_use = InUseDraft { line, name: words[2..].join(" ") }
+    }
+    ["margin", word] => {
+      if @margin is not none { fail mistake(line, "the margin is given twice") }
+      share = fraction.parse_chance(word)
+        else fail mistake(line, "'{word}' isn't a margin from 0% to 100%, such as 2.5% or 1/20")
+      @margin = MarginDraft { line, share }
+    }
     ["season", _, ..] => {
       @seasons.push(SeasonDraft { line, name: parse_name(line, words[1..]) })
       @section = :season
@@ -138,6 +152,8 @@ fn expectation(words: [Str]) -> Text {
   match words[0] {
     "capacity" => "'capacity UNITS'"
     "shortage" => "'shortage limit CHANCE'"
+    "in" => "'in use NAME', not '{written}'"
+    "margin" => "'margin SHARE', not '{written}'"
     "season" => "'season NAME'"
     "inflows" => "'inflows UNITS ...'"
     "irrigation" => "'irrigation UNITS'"
@@ -146,8 +162,8 @@ fn expectation(words: [Str]) -> Text {
     "surplus" => "'surplus price AMOUNT', not '{written}'"
     "table" => "'table NAME'"
     "level" | "levels" => "'levels LOW-HIGH release UNITS ...'"
-    unknown => "capacity, shortage limit, season, inflows, irrigation, need, price, "
-      + "surplus price, table or levels, not '{unknown}'"
+    unknown => "capacity, shortage limit, in use, margin, season, inflows, irrigation, need, "
+      + "price, surplus price, table or levels, not '{unknown}'"
   }
 }
 
@@ -232,7 +248,19 @@ fn Draft.finish(self) -> Plan {
   tables = @tables.map(table => table.finish(capacity, seasons.size))
   prove seasons.map(season => season.name) == @seasons.map(season => season.name)
   prove tables.map(table => table.name) == @tables.map(table => table.name)
-  Plan { capacity, shortage_limit, seasons, tables }
+  Plan { capacity, shortage_limit, seasons, tables, in_use: @find_in_use(tables) }
+}
+
+fn Draft.find_in_use(self, tables: [ReleaseTable]) -> InUse? {
+  if @margin is some(margin) and @in_use is none {
+    fail mistake(margin.line, "a margin requires an 'in use' line")
+  }
+
+  written = try @in_use
+  shown = appearance(written.name)
+  table = tables.first_where(table => appearance(table.name) == shown)
+    else fail mistake(written.line, "the plan has no table named '{written.name}'")
+  InUse { name: table.name, margin: @margin?.share else Fraction(0, 1) }
 }
 
 fn SeasonDraft.finish(self) -> Season {

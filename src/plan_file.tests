@@ -95,8 +95,8 @@ test "a line that can't be read is refused" {
   expect complaint("capacity 4", "capacity 4 units") == "1: expected 'capacity UNITS'"
   expect complaint("inflows 0 1", "inflows") == "10: expected 'inflows UNITS ...'"
   expect complaint("table", "tabel")
-    == "12: expected capacity, shortage limit, season, inflows, irrigation, need, price, "
-      + "surplus price, table or levels, not 'tabel'"
+    == "12: expected capacity, shortage limit, in use, margin, season, inflows, irrigation, need, "
+      + "price, surplus price, table or levels, not 'tabel'"
   expect complaint("10%", "0.1") == "2: '0.1' isn't a chance from 0% to 100%, such as 2.5% or 1/20"
   expect complaint("2-4", "4-2") == "13: the levels 4-2 run backward"
   expect complaint("2-4", "2-") == "13: '2-' isn't a level or a range of levels, such as 4 or 0-3"
@@ -420,4 +420,89 @@ test "a season may have one surplus price, beside both a need and a price" {
     == "6: a surplus price requires a 'need' line and a 'price' line in its season"
   expect complaint("level 0 release 0", "surplus price 1")
     == "14: this belongs under a 'season' line"
+}
+
+test "the table in use and its margin may stand anywhere, and change nothing else" {
+  expected = Plan { ..parse(sample), in_use: InUse { name: "Careful", margin: Fraction(3, 100) } }
+  for first in 0..=sample.lines().size {
+    for second in 0..=sample.lines().size + 1 {
+      var lines = sample.lines()
+      lines.insert(first, "in use Careful # since 2019")
+      lines.insert(second, "margin 3%")
+      expect parse(lines.join("\n")) == expected
+    }
+  }
+}
+
+test "the table in use is found by any spelling of its name, and by no other name" (
+  own: TypedName,
+  written: TypedName,
+) {
+  if own.meant().is_empty() { return }
+
+  text = "in use {written.text()}\n{sample}\ntable {own.text()}\nlevels 0-4 release 1"
+  if written.meant() == own.meant() {
+    plan = parse(text)
+    expect plan.in_use == InUse { name: plan.tables[1].name, margin: Fraction(0, 1) }
+  } else if written.text().words().count() == 0 {
+    expect complaint(sample, text) == "1: expected 'in use NAME', not 'in use'"
+  } else {
+    expect complaint(sample, text).starts_with("1: the plan has no table named '")
+  }
+}
+
+test "the name in use may have an invisible mark that a table's own name may not" {
+  expect parse("in use \u{200e}careful\n{sample}").in_use?.name == "Careful"
+}
+
+// What's wrong with the sample when it begins with these lines. A semicolon ends a line.
+fn complaint_after(lines: Str) -> Text { complaint(sample, "{lines.replace(";", "\n")}\n{sample}") }
+
+test "the table in use is given once, by the whole name of a table" {
+  expect complaint_after("in use Careful; in use Careful") == "2: the table in use is given twice"
+
+  name = each("Care", "Careful one", "Early monsoon", "1", "\u{200b}")
+  expect complaint_after("margin 1%; in use {name}") == "2: the plan has no table named '{name}'"
+}
+
+test "a margin is given once, and only with a table in use" {
+  expect complaint_after("in use Careful; margin 1%; margin 1%") == "3: the margin is given twice"
+  expect complaint_after("; margin 0%") == "2: a margin requires an 'in use' line"
+}
+
+test "a margin is written like the shortage limit" {
+  for word in ["0%", "2.5%", "100%", "1/20", "0/1"] {
+    plan = parse("in use Careful\nmargin {word}\n" + sample.replace("10%", word))
+    expect plan.in_use?.margin == plan.shortage_limit
+  }
+
+  word = each("3", "0.03", "-1%", "100.01%", "3/2", "1/0", "%", "three")
+  expect complaint_after("in use Careful; margin {word}")
+    == "2: '{word}' isn't a margin from 0% to 100%, such as 2.5% or 1/20"
+}
+
+test "an 'in use' or 'margin' line has no word too many or too few" {
+  (line, form) = each(
+    ("in", "in use NAME"),
+    ("in use", "in use NAME"),
+    ("in Careful", "in use NAME"),
+    ("in used Careful", "in use NAME"),
+    ("margin", "margin SHARE"),
+    ("margin 3 %", "margin SHARE"),
+    ("margin of 3%", "margin SHARE"),
+  )
+  expect complaint_after(line) == "1: expected '{form}', not '{line}'"
+}
+
+test "no visible word on an 'in use' or 'margin' line is dropped" (stray: Stray) {
+  if stray.text().contains("#") or appearance(stray.text()) == "" { return }
+
+  lines: List<List<Text>> = [["in", "use", "Careful"], ["margin", "3%"]]
+  for index, own in lines {
+    for at in 0..=own.size {
+      damaged = (own[..at] + [stray.text()] + own[at..]).join(" ")
+      expect complaint(sample, "{damaged}\n{lines[1 - index].join(" ")}\n{sample}")
+        .starts_with("1: ")
+    }
+  }
 }

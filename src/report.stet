@@ -68,11 +68,18 @@ fn introduction(plan: Plan, style: Style) -> Text {
     Capacity: {plan.capacity.with_noun("unit", "units")}
     Shortage limit: {style.chance(plan.shortage_limit)} in each season
 
+    """
+  if plan.in_use is some(in_use) {
+    opening.add("In use: {in_use.name}, with a margin of {style.chance(in_use.margin)}\n")
+  }
+
+  opening.add("""
+
     Shortage, Fields short, Empty and Spill are long-run chances. A shortage is when
     the turbine or the fields get less than they ask for. Turbine and Spilled are
     average units of water.
 
-    """
+    """)
   if plan.has_needs() {
     opening.add("Village short is the chance that the village's need isn't met, a shortage too.\n")
   }

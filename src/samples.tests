@@ -1,7 +1,7 @@
 // Plans for the other modules' tests.
 import ./chain { Chain }
 import ./fraction { Fraction }
-import ./plan { Band, Plan, ReleaseTable, Season }
+import ./plan { Band, InUse, Plan, ReleaseTable, Season }
 import ./plan_file
 import ./tariff { Price, Tariff }
 import ./water { Units }
@@ -18,7 +18,11 @@ pub data SmallPlan {
   more_seasons: [SmallSeason?; 2],
   first_table: SmallTable,
   more_tables: [SmallTable?; 2],
+  in_use: SmallInUse?,
 }
+
+// `table` is counted round the plan's tables, so it always names one.
+pub data SmallInUse { table: Few, margin_sixths: Sixths? }
 
 pub type Sixths = Int where 0 <= it <= 6
 
@@ -95,13 +99,23 @@ pub fn SmallPlan.plan(self) -> Plan {
     tables.push(ReleaseTable { name: "t{index}", bands })
   }
 
-  Plan { capacity: @capacity, shortage_limit: Fraction(@limit_sixths, 6), seasons, tables }
+  in_use = @in_use.map(given => InUse {
+    name: "t{given.table % tables.size}",
+    margin: if given.margin_sixths is some(sixths) { Fraction(sixths, 6) } else { Fraction(0, 1) },
+  })
+
+  Plan { capacity: @capacity, shortage_limit: Fraction(@limit_sixths, 6), seasons, tables, in_use }
 }
 
 // The plan as a user would write it.
 pub fn SmallPlan.text(self) -> Text {
   plan = @plan()
   var lines: List<Text> = ["capacity {plan.capacity}", "shortage limit {@limit_sixths}/6"]
+  if plan.in_use is some(in_use) { lines.push("in use {in_use.name}") }
+  if @in_use is some(given) and given.margin_sixths is some(sixths) {
+    lines.push("margin {sixths}/6")
+  }
+
   for season in plan.seasons {
     lines.push("season {season.name}")
     lines.push("inflows {spaced(season.inflows)}")
