@@ -101,6 +101,14 @@ pub fn Fraction.add(self, other: Fraction) -> Fraction {
   }
 }
 
+// This fraction, plus the given share of it.
+pub fn Fraction.raised_by(self, share: Fraction) -> Fraction {
+  Fraction {
+    numerator: @numerator.mul(share.denominator.add(share.numerator)),
+    denominator: @denominator.mul(share.denominator),
+  }
+}
+
 pub fn sum(terms: [Fraction]) -> Fraction {
   claim result.equals(plain_sum(terms))
 

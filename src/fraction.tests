@@ -3,6 +3,7 @@ expect Fraction(6, 2).exact_text() == "3"
 expect Fraction(0, 7).exact_text() == "0"
 expect Fraction(1, 6).add(Fraction(1, 3)).exact_text() == "1/2"
 expect sum([Fraction(1, 4), Fraction(1, 6), Fraction(5, 12)]) == Fraction(10, 12)
+expect Fraction(2, 3).raised_by(Fraction(1, 4)).exact_text() == "5/6"
 
 expect Fraction(0, 3).decimal_text() == "0.00"
 expect Fraction(1, 8).decimal_text() == "0.13"

@@ -1,7 +1,7 @@
 // These tests run the real main on a simulated machine.
 import server/scenarios { CommandResult, run_command, start_command }
 import ./model
-import ./samples { SmallPlan }
+import ./samples { SmallInUse, SmallPlan }
 
 // odds.tests works this plan's first table out by hand.
 const two_seasons = """
@@ -197,6 +197,26 @@ fn is_rightly_above(upper: PrintedRow, lower: PrintedRow) -> Bool {
   upper.table < lower.table
 }
 
+// The last line, worked out from the printed ranking.
+fn advice_on(rows: [PrintedRow], in_use: SmallInUse?) -> Text {
+  first = rows[0]
+  if not first.is_kept {
+    return "No table is recommended, because every one breaks the shortage limit."
+  }
+
+  given = in_use else return "Recommended: t{first.table}"
+  own = rows.first_where(row => row.table == given.table % rows.size) else panic("each has a row")
+
+  // Both of these are over the product of the two figures' denominators.
+  gain = difference(first.figures[1], own.figures[1])
+  own_figure = i128(own.figures[1].0) * first.figures[1].1
+  if own.is_kept and gain * 6 <= own_figure * (given.margin_sixths else 0) {
+    "Recommended: t{own.table} (a change isn't worth it)"
+  } else {
+    "Recommended: t{first.table} (in place of t{own.table})"
+  }
+}
+
 test "the printed ranking, warnings and advice match a model" (small: SmallPlan) with scenarios {
   with_tool(() => {
     printed = report_on(small.text(), "--exact")
@@ -213,8 +233,7 @@ test "the printed ranking, warnings and advice match a model" (small: SmallPlan)
       if index > 0 { expect is_rightly_above(rows[index - 1], row) }
     }
 
-    advice = if rows[0].is_kept { "Recommended: t{rows[0].table}" } else { "No table is" }
-    expect (printed.lines().last() else "").starts_with(advice)
+    expect printed.lines().last() == advice_on(rows, small.in_use)
   })
 }
 
@@ -694,5 +713,27 @@ test "the table in use and its margin are shown under the limit" with scenarios 
   with_tool(() => {
     expect report_on("{two_seasons}; in use STEADY; {margin}", options)
       .contains(" in each season\nIn use: steady, with a margin of {shown}\n\nShortage, ")
+  })
+}
+
+test "the table in use and its margin change no odds and nothing in the ranking" (
+  small: SmallPlan,
+  in_use: SmallInUse,
+) with scenarios {
+  with_tool(() => {
+    without = report_on(SmallPlan { ..small, in_use: none }.text(), "--exact --levels")
+    printed = report_on(SmallPlan { ..small, in_use }.text(), "--exact --levels")
+    var lines = printed.lines()
+    expect lines.remove(2).starts_with("In use: ")
+    expect lines[..lines.size - 1] == without.lines()[..without.lines().size - 1]
+  })
+}
+
+test "a table in use that breaks the limit isn't recommended, even with no gain" with scenarios {
+  plan = "{two_seasons}; in use greedy; margin 100%"
+  with_tool(() => {
+    expect report_on(plan).ends_with("\nRecommended: steady (in place of greedy)\n")
+    expect report_on(plan.replace("1/6", "1/7"))
+      .ends_with("\nNo table is recommended, because every one breaks the shortage limit.\n")
   })
 }

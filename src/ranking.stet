@@ -1,7 +1,7 @@
 // Ranks the tables, and decides which one to recommend.
-import ./fraction { Fraction, at_most }
+import ./fraction { Fraction, Ratio, at_most }
 import ./odds { TableOdds }
-import ./plan { Plan }
+import ./plan { InUse, Plan }
 
 // A table, judged on each count by the worst of the patterns that it can settle into.
 pub data Standing {
@@ -13,7 +13,8 @@ pub data Standing {
   most_spill: Fraction,      // in an average year
 }
 
-// The standings are best first. If there's a recommendation, it's the first one's name.
+// The standings are best first. If there's a recommendation, it's the name of the first one or of
+// the table in use.
 pub data Ranking { standings: List<Standing>, recommended: Text? }
 
 spec fn never_breaks(table: TableOdds, limit: Fraction) -> Bool {
@@ -70,6 +71,34 @@ spec fn is_in_order(standings: [Standing]) -> Bool {
   }
 }
 
+// Whether the gain from `own` to `best` is no more than the margin's share of `own`.
+spec fn is_within_margin(best: Fraction, own: Fraction, margin: Fraction) -> Bool {
+  to = best.ratio()
+  from = own.ratio()
+  share = margin.ratio()
+  gain = Ratio {
+    above: to.above * from.below - from.above * to.below,
+    below: to.below * from.below,
+  }
+
+  allowed = Ratio { above: share.above * from.above, below: share.below * from.below }
+  gain.above * allowed.below <= allowed.above * gain.below
+}
+
+spec fn should_stay(standings: [Standing], in_use: InUse) -> Bool {
+  any own in standings {
+    own.odds.name == in_use.name
+      and own.keeps_limit
+      and is_within_margin(benefit(standings[0]), benefit(own), in_use.margin)
+  }
+}
+
+// Rule 5 of NOTES.md.
+spec fn is_right_advice(name: Text, standings: [Standing], in_use: InUse?) -> Bool {
+  if in_use is some(current) and should_stay(standings, current) { return name == current.name }
+  standings.size > 0 and name == standings[0].odds.name
+}
+
 // Works out the odds of each of the plan's tables, and ranks them under the plan's limit.
 pub fn rank_plan(plan: Plan) -> Ranking {
   // Each table is there once, with its own odds.
@@ -82,17 +111,22 @@ pub fn rank_plan(plan: Plan) -> Ranking {
   claim every standing in result.standings { standing == judge(standing.odds, plan.shortage_limit) }
   claim is_in_order(result.standings)
 
-  // What's recommended is one of the plan's tables, and its own odds keep the plan's limit.
+  // If any table keeps the limit, the first is recommended, unless we should stay with the one in
+  // use.
   claim (result.recommended is not none) == result.standings.any(standing => standing.keeps_limit)
-  claim if result.recommended is some(name) {
-    first = result.standings[0].odds
-    first.name == name
-      and never_breaks(first, plan.shortage_limit)
-      and any table in plan.tables { first.are_odds_of(plan, table) }
-  }
+  claim if result.recommended is some(name) { is_right_advice(name, result.standings, plan.in_use) }
 
-  // Whatever it earns, it doesn't leave the village short more often than the limit allows.
-  claim if result.recommended is not none { supplies_village(result.standings[0].odds, plan) }
+  // What's recommended is one of the plan's tables, and its own odds keep the plan's limit.
+  // Whatever it earns, and even if it's in use, it doesn't leave the village short more often than
+  // that.
+  claim if result.recommended is some(name) {
+    any chosen in result.standings {
+      chosen.odds.name == name
+        and never_breaks(chosen.odds, plan.shortage_limit)
+        and supplies_village(chosen.odds, plan)
+        and any table in plan.tables { chosen.odds.are_odds_of(plan, table) }
+    }
+  }
 
   // Income counts for every table if there are prices, and for none otherwise. No table that keeps
   // the limit does better than the first.
@@ -102,19 +136,55 @@ pub fn rank_plan(plan: Plan) -> Ranking {
   }
 
   assessed = plan.tables.map(table => odds.assess(plan, table))
-  ranked = rank(assessed, plan.shortage_limit)
+  standings = rank(assessed, plan.shortage_limit)
 
-  // First place goes to odds that were worked out here.
-  prove assessed.has(ranked.standings[0].odds)
-  proof keeping_limit_supplies_village(ranked.standings[0].odds, plan)
-  prove every standing in ranked.standings {
+  // Every place goes to odds that were worked out here.
+  prove every standing in standings { assessed.has(standing.odds) }
+  prove every standing in standings {
+    if standing.keeps_limit { supplies_village(standing.odds, plan) }
+  } by {
+    keeping_limit_supplies_village(standing.odds, plan)
+  }
+
+  prove every standing in standings {
     (standing.least_income is not none) == plan.has_prices()
   } by {
     prices_give_income(standing, plan)
   }
 
-  ranked
+  Ranking { standings, recommended: recommend(standings, plan.in_use) }
 }
+
+// The standings are best first.
+fn recommend(standings: [Standing], in_use: InUse?) -> Text? {
+  require standings.size > 0
+  claim (result is not none) == standings[0].keeps_limit
+  claim if result is some(name) { is_right_advice(name, standings, in_use) }
+
+  // No margin excuses a table that breaks the limit.
+  claim if result is some(name) {
+    any chosen in standings { chosen.odds.name == name and chosen.keeps_limit }
+  }
+
+  first = standings[0]
+  if not first.keeps_limit { return none }
+
+  current = in_use else return first.odds.name
+  stays = standings.any(own => {
+    own.odds.name == current.name and not is_worth_leaving(own, first, current.margin)
+  })
+
+  if stays { current.name } else { first.odds.name }
+}
+
+fn is_worth_leaving(own: Standing, first: Standing, margin: Fraction) -> Bool {
+  claim result == not (own.keeps_limit and is_within_margin(benefit(first), benefit(own), margin))
+
+  not own.keeps_limit or not first.figure().is_at_most(own.figure().raised_by(margin))
+}
+
+// What tables are compared by: yearly income or, without prices, yearly turbine water.
+fn Standing.figure(self) -> Fraction { @least_income else @least_turbine }
 
 proof fn prices_give_income(standing: Standing, plan: Plan) {
   require standing.odds.counts_needs_and_prices(plan)
@@ -131,31 +201,25 @@ proof fn keeping_limit_supplies_village(table: TableOdds, plan: Plan) {
   claim if never_breaks(table, plan.shortage_limit) { supplies_village(table, plan) }
 }
 
-pub fn rank(tables: [TableOdds], limit: Fraction) -> Ranking {
+pub fn rank(tables: [TableOdds], limit: Fraction) -> List<Standing> {
   require tables.size > 0
 
   // Every table is ranked, once.
-  claim is_permutation(result.standings, tables.map(table => judge(table, limit)))
+  claim is_permutation(result, tables.map(table => judge(table, limit)))
 
   // No table is listed below one that it's better than.
-  claim is_in_order(result.standings)
+  claim is_in_order(result)
 
-  // A table that breaks the limit, in any season of any pattern, is never recommended.
-  claim if result.recommended is some(name) {
-    name == result.standings[0].odds.name and never_breaks(result.standings[0].odds, limit)
-  }
-
-  // If a table keeps the limit, then one is recommended, and its benefit is at least as great.
-  claim every other in result.standings {
+  // If a table keeps the limit, then so does the first, and its benefit is at least as great.
+  claim every other in result {
     if never_breaks(other.odds, limit) {
-      result.recommended is not none and at_most(benefit(other), benefit(result.standings[0]))
+      result[0].keeps_limit and at_most(benefit(other), benefit(result[0]))
     }
   }
 
   var standings = tables.map(table => judge(table, limit))
   sort(edit standings)
-  recommended: Text? = if standings[0].keeps_limit { standings[0].odds.name } else { none }
-  Ranking { standings, recommended }
+  standings
 }
 
 fn judge(table: TableOdds, limit: Fraction) -> Standing {
@@ -213,7 +277,7 @@ fn is_ahead(a: Standing, b: Standing) -> Bool {
 
   if a.keeps_limit != b.keeps_limit { return a.keeps_limit }
 
-  by_benefit = (b.least_income else b.least_turbine).compare(a.least_income else a.least_turbine)
+  by_benefit = b.figure().compare(a.figure())
   by_shortage = a.worst_shortage.compare(b.worst_shortage)
   by_spill = a.most_spill.compare(b.most_spill)
   if a.keeps_limit {

@@ -13,9 +13,9 @@ fn verdict(text: Str) -> Text {
 }
 
 // With no storage, a release of n is short in n - 1 years of four.
-fn verdict_on_releases(releases: [Int]) -> Text {
+fn verdict_on_releases(releases: [Int], more_lines: Str = "") -> Text {
   tables = releases.map(release => "table {release}; level 0 release {release}").join(";")
-  verdict("capacity 0; season a; inflows 1 2 3 4; irrigation 0; {tables}")
+  verdict("capacity 0; season a; inflows 1 2 3 4; irrigation 0; {tables}; {more_lines}")
 }
 
 test "a table that's exactly at the limit keeps it, and more power doesn't excuse breaking it" {
@@ -92,6 +92,44 @@ test "prices of 0 are still prices, so turbine water doesn't come first" {
     == "safer more -> safer"
 }
 
+test "we stay with the table in use until the gain is beyond the margin, by however little" {
+  // A release of 2 gives the turbine 7/4, and a release of 1 gives it 1.
+  (margin, recommended) = each(
+    ("0%", 2),
+    ("74.99999999999999999999999999999999999999999%", 2),
+    ("3/4", 1),
+    ("75.00000000000000000000000000000000000000001%", 1),
+    ("100%", 1),
+  )
+  expect verdict_on_releases([1, 2, 3], "in use 1; margin {margin}") == "2 1 3 -> {recommended}"
+}
+
+test "a table in use that breaks the limit is left, although the change loses water" {
+  margin = each("0%", "100%")
+  expect verdict_on_releases([1, 2, 3], "in use 3; margin {margin}") == "2 1 3 -> 2"
+  expect verdict_on_releases([4, 3], "in use {each(3, 4)}; margin {margin}") == "3 4 -> none"
+}
+
+test "a table in use is left if it fails the village from some starting level" {
+  expect verdict("""
+    capacity 3; season a; inflows 2; irrigation 0; need 1; price 0; in use hoard; margin 100%
+    table hoard; levels 0-2 release 2; level 3 release 0
+    table modest; levels 0-3 release 1
+    """)
+    == "modest hoard -> modest"
+}
+
+test "the gain is between the two tables' worst patterns" {
+  // `uneven` gives the turbine 4 or 2, and `wobbly` gives it 4 or 3.
+  (margin, recommended) = each(("50%", "uneven"), ("49%", "wobbly"))
+  expect verdict("""
+    capacity 1; season a; inflows 4; irrigation 0; in use uneven; margin {margin}
+    table uneven; level 0 release 4; level 1 release 2
+    table wobbly; level 0 release 4; level 1 release 3
+    """)
+    == "wobbly uneven -> {recommended}"
+}
+
 // Made-up odds, in halves, so that tables often tie on one count or on several.
 type Halves = Int where 0 <= it <= 2
 data Figures { shortage: Halves, turbine: Halves, spill: Halves, income: Halves }
@@ -123,7 +161,7 @@ fn made_up_table(name: Str, figures: [Figures], has_prices: Bool) -> TableOdds {
 fn order_of(tables: [List<Figures>], limit: Halves, has_prices: Bool) -> List<Text> {
   made_up =
     List.filled_by(tables.size, index => made_up_table("{index}", tables[index], has_prices))
-  rank(made_up, Fraction(limit, 2)).standings.map(standing => standing.odds.name)
+  rank(made_up, Fraction(limit, 2)).map(standing => standing.odds.name)
 }
 
 // The order that NOTES.md gives, as a key that sorts the best first.
@@ -157,6 +195,36 @@ test "any two tables are put in the order that NOTES.md gives" {
   has_prices = each(false, true)
   for first in all_figures() {
     for second in all_figures() { expect_notes_order([[first], [second]], limit, has_prices) }
+  }
+}
+
+test "of any two tables, the one in use stays just if it keeps the limit and is within the margin" {
+  margin = each(0..3)
+  has_prices = each(false, true)
+  for own in all_figures() {
+    for other in all_figures() {
+      tables = [
+        made_up_table("other", [other], has_prices),
+        made_up_table("own", [own], has_prices),
+      ]
+      (from, to) = if has_prices {
+        (own.income, other.income)
+      } else {
+        (own.turbine, other.turbine)
+      }
+
+      is_beaten = other.shortage <= 1 and 2 * (to - from) > margin * from
+      expected: Text? = if own.shortage <= 1 and not is_beaten {
+        "own"
+      } else if other.shortage <= 1 {
+        "other"
+      } else {
+        none
+      }
+
+      in_use = InUse { name: "own", margin: Fraction(margin, 2) }
+      expect recommend(rank(tables, Fraction(1, 2)), in_use) == expected
+    }
   }
 }
 

@@ -3,7 +3,7 @@ import unicode { Align }
 import ./fraction { Fraction }
 import ./odds { Outlook }
 import ./patterns { Pattern }
-import ./plan { Plan }
+import ./plan { InUse, Plan }
 import ./ranking { Ranking, Standing }
 
 pub data Style { is_exact: Bool, shows_levels: Bool }
@@ -21,10 +21,13 @@ spec fn warning(name: Str) -> [u8] {
   "Table ".bytes + name.bytes + "\n  The long-run pattern depends on the starting level. ".bytes
 }
 
-spec fn last_line(recommended: Text?) -> [u8] {
+spec fn last_line(recommended: Text?, in_use: InUse?) -> [u8] {
   name = recommended
     else return "No table is recommended, because every one breaks the shortage limit.\n".bytes
-  "Recommended: ".bytes + name.bytes + "\n".bytes
+  advice = "Recommended: ".bytes + name.bytes
+  current = in_use else return advice + "\n".bytes
+  if name == current.name { return advice + " (a change isn't worth it)\n".bytes }
+  advice + " (in place of ".bytes + current.name.bytes + ")\n".bytes
 }
 
 pub fn text(plan: Plan, ranked: Ranking, style: Style) -> Text {
@@ -34,12 +37,12 @@ pub fn text(plan: Plan, ranked: Ranking, style: Style) -> Text {
   }
 
   // The advice is the ranking's.
-  claim result.bytes.ends_with(last_line(ranked.recommended))
+  claim result.bytes.ends_with(last_line(ranked.recommended, plan.in_use))
 
   var sections: List<Text> = [introduction(plan, style)]
   for standing in ranked.standings { sections.push(table_section(plan, standing, style)) }
   sections.push(ranking_section(plan, ranked, style))
-  sections.push(conclusion(ranked))
+  sections.push(conclusion(plan, ranked))
   prove every index, standing in ranked.standings {
     if standing.odds.outlooks.size > 1 { sections.join("\n").contains(warning(standing.odds.name)) }
   } by {
@@ -199,12 +202,14 @@ fn ranking_section(plan: Plan, ranked: Ranking, style: Style) -> Text {
   "Ranking\n" + grid(rows, [Align.right, :left] + List.filled(figures.size, Align.right))
 }
 
-fn conclusion(ranked: Ranking) -> Text {
-  claim result.bytes == last_line(ranked.recommended)
+fn conclusion(plan: Plan, ranked: Ranking) -> Text {
+  claim result.bytes == last_line(ranked.recommended, plan.in_use)
 
   name = ranked.recommended
     else return "No table is recommended, because every one breaks the shortage limit.\n"
-  "Recommended: {name}\n"
+  in_use = plan.in_use else return "Recommended: {name}\n"
+  if name == in_use.name { return "Recommended: {name} (a change isn't worth it)\n" }
+  "Recommended: {name} (in place of {in_use.name})\n"
 }
 
 fn grid(rows: [List<Text>], alignments: [Align]) -> Text {
