@@ -103,6 +103,10 @@ pub fn Fraction.add(self, other: Fraction) -> Fraction {
 
 // This fraction, plus the given share of it.
 pub fn Fraction.raised_by(self, share: Fraction) -> Fraction {
+  claim result.numerator.value()
+    == @numerator.value() * (share.denominator.value() + share.numerator.value())
+  claim result.denominator.value() == @denominator.value() * share.denominator.value()
+
   Fraction {
     numerator: @numerator.mul(share.denominator.add(share.numerator)),
     denominator: @denominator.mul(share.denominator),

@@ -135,6 +135,16 @@ pub fn rank_plan(plan: Plan) -> Ranking {
       and if standing.keeps_limit { at_most(benefit(standing), benefit(result.standings[0])) }
   }
 
+  // Nobody is called to a meeting for nothing. A table in use that keeps the limit is only left for
+  // one that gives more.
+  claim if plan.in_use is some(current) and result.recommended != current.name {
+    every own in result.standings {
+      if own.odds.name == current.name and own.keeps_limit {
+        is_less(benefit(own), benefit(result.standings[0]))
+      }
+    }
+  }
+
   assessed = plan.tables.map(table => odds.assess(plan, table))
   standings = rank(assessed, plan.shortage_limit)
 
@@ -179,8 +189,16 @@ fn recommend(standings: [Standing], in_use: InUse?) -> Text? {
 
 fn is_worth_leaving(own: Standing, first: Standing, margin: Fraction) -> Bool {
   claim result == not (own.keeps_limit and is_within_margin(benefit(first), benefit(own), margin))
+  claim if result and own.keeps_limit { is_less(benefit(own), benefit(first)) }
 
-  not own.keeps_limit or not first.figure().is_at_most(own.figure().raised_by(margin))
+  not own.keeps_limit or gains_more_than(first.figure(), own.figure(), margin)
+}
+
+fn gains_more_than(best: Fraction, own: Fraction, margin: Fraction) -> Bool {
+  claim result == not is_within_margin(best, own, margin)
+  claim if result { is_less(own, best) }
+
+  not best.is_at_most(own.raised_by(margin))
 }
 
 // What tables are compared by: yearly income or, without prices, yearly turbine water.
