@@ -88,7 +88,7 @@ proof fn one_pattern_settles_one_way(chain: Chain, found: TableOdds, a: [Int], b
 
   // Like `a`, `b` is a multiple of the one outlook's weights.
   prove every level in 0..a.size { b[level] * own[home] == own[level] * b[home] } by {
-    level_is_accounted_for(chain, found, b, level)
+    level_is_accounted_for(chain, found, b, level)  // for the same reason
   }
 
   multiples_are_in_proportion(own, home, a, b)
