@@ -46,6 +46,29 @@ awk 'BEGIN {
 "$PROGRAM" prices.plan > out 2> err
 grep -Eqx ' +1 +all +50.00% +60000005999999999.94 +6000000000000000000.00 +0.00 +kept' out
 
+# At the largest capacity and amounts, a gain of one unit in 10^18 is told from a margin that's the
+# same, and from one that's a hair less.
+advice_with_margin() {
+  cat > margin.plan <<PLAN
+capacity 5000
+shortage limit 0%
+in use old
+margin $1
+season year
+  inflows 1000000000000000000
+  irrigation 0
+  price 1000000000
+table old
+  levels 0-5000 release 999999999999999999
+table new
+  levels 0-5000 release 1000000000000000000
+PLAN
+  "$PROGRAM" margin.plan > out 2> err
+  tail -n 1 out
+}
+[ "$(advice_with_margin 1/999999999999999999)" = "Recommended: old (a change isn't worth it)" ]
+[ "$(advice_with_margin 1/1000000000000000000)" = "Recommended: new (in place of old)" ]
+
 # The largest capacity is accepted, but with one season too many, 5,001 levels come to over 2^30.
 awk 'BEGIN {
   print "capacity 5000\nshortage limit 0%"
