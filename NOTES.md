@@ -63,8 +63,9 @@
 - Only income or, without prices, turbine water counts as a gain. Fewer shortages or less spill
   never make a change worth it, so long as the table in use keeps the limit.
 - A change is always to the ranking's first table, even if another is also beyond the margin.
-- A margin is from 0% to 100%, like the limit. Neither `in use` nor `margin` ends the season or
-  table that it stands in, and a `margin` with no `in use` is reported at its own line.
+- Neither `in use` nor `margin` ends the season or table that it stands in. A `margin` with no
+  `in use` is reported at its own line.
+- A number in the limit or the margin can have at most 5,000 digits.
 - Printed numbers are rounded to two places, with halves up. "0%" means impossible and "100%" means
   certain; what would only round to those is "<0.01%" or ">99.99%".
 - Every season needs an `irrigation` line, even if it's 0. A limit needs its `%` or its `/`.

@@ -25,6 +25,9 @@ expect_text out 'Recommended: Balanced'
 expect_exit 0 "$PROGRAM" "$(dirname "$0")/../examples/prices.plan"
 expect_text out 'Recommended: Cautious'
 
+expect_exit 0 "$PROGRAM" "$(dirname "$0")/../examples/margin.plan"
+expect_text out "Recommended: Cautious (a change isn't worth it)"
+
 sed 's/levels 5-9 /levels 6-9 /' "$example" > gap.plan
 expect_exit 1 "$PROGRAM" gap.plan
 expect_text err 'this table has no row for level 5'
