@@ -70,3 +70,65 @@ wanted it. But each could mislead a committee. They're worst first, and `;` stan
 
 A cycle that's certain to be short in every tenth year does keep a limit of 10%, with no mark in the
 ranking. The owner has already settled that.
+
+## 2027-01-07, at ef7ac1c: no bug found
+
+This review looked where the one above didn't.
+
+### What was tried
+- 1,795 random plans, rounded and with `--exact`, against a separate calculation in exact fractions.
+  They had up to 365 seasons, up to 500 years, records of unequal length, amounts near 10^18, rows
+  out of order, and tables before the seasons. Each began its year at a random season. Every
+  season's row, ranking and last line agreed.
+- 83,000 copies of the example plans with words damaged at random. Each gave a report or a one-line
+  refusal, and none panicked. The 23 given cases match too.
+- Odd options and file names, UTF-16, Nepali names with joiners, a plan typed slowly at a terminal,
+  non-blocking pipes, one core, a small stack, and limits on open files and file size.
+- Scattered inflows at capacity 5,000, with 12 seasons of 30 years. One table took 29 minutes and
+  2.8 GB on a shared machine, which fits README.md. `--exact --levels` took 5 s at capacity 500,
+  10,000 small tables 7 s, and 1,991 patterns at capacity 2,000 took 14 s.
+
+### One panic, on a plan that no real user would have
+It isn't counted as a bug, since the plan had to be built from the solver's own constants. Take the
+smallest prime factor of each of the 1,000 numbers from 2^50 - 27 upward, and let K be the product
+of the distinct ones. The plan has `capacity 1`, `shortage limit 100%`, one table with
+`levels 0-1 release 1`, and 2,828 seasons with `irrigation 0`. Counting from 0, season i has
+`inflows 1 2` if bit i of K is set, and otherwise `inflows 1 0`.
+
+The plan is valid, and a year starts full with a chance of K / (2^2828 - 1). The program prints no
+report, and exits with 101 and "no leading principal minor is 0". That isn't one of the checks that
+README.md gives for 101. With K = 2^50 - 27 and 51 seasons, it does give a report.
+
+### For the owner to decide
+These go on from the six above, and aren't counted as bugs for the same reasons.
+
+7. **A space between thousands splits an inflow in two.**
+
+       capacity 0; shortage limit 10%
+       season Year; inflows 1 200 1 050 1 400; irrigation 0
+       table Low; level 0 release 1
+       table Right; level 0 release 1000
+
+   It reads six years, and recommends Low, with Right short 100% of the time. With 1200, 1050 and
+   1400, Right is never short. Should a number such as `050` be refused?
+
+8. **Inflows that are repeated, or joined to the season's name, change the record with no warning.**
+   In item 2's plan, put `inflows 2 2 2 2 2; inflows 0`, which is short one year in six. If the first
+   line is pasted twice, that falls to 9.09%, and T is recommended. And
+   `season Year inflows 0 0; inflows 2 2` is a season named "Year inflows 0 0" with two good years,
+   so T is recommended at 0%. Printing each season's number of years would help with items 2, 7
+   and 8.
+
+9. **A table that never runs the turbine can be recommended.**
+
+       capacity 10; shortage limit 10%
+       season Year; inflows 0 4 4 4; irrigation 0
+       table Shut; levels 0-10 release 0
+       table Open; levels 0-10 release 4
+
+   It ends with "Recommended: Shut", at a shortage of 0%, because a table that asks for nothing is
+   never short. A `need` line prevents this. Should a plan without one bring a warning here?
+
+10. **Daily seasons can take minutes with no warning, at a capacity that README.md advises.** With
+    365 seasons of 30 years, one table took 52 s at capacity 200 and 8 minutes at 400, and printed
+    nothing meanwhile. NOTES.md says that many seasons bring no warning. Should they?
