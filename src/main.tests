@@ -930,3 +930,37 @@ test "an unknown table in use, or a margin without one, is refused with its line
       == CommandResult { exit_code: 1, stderr: "release-odds: line 3: {message}\n" }
   })
 }
+
+test "the report shows a record that was pasted twice, split or cut short" with scenarios {
+  plan = """
+    capacity 2; shortage limit 10%
+    season Monsoon; inflows 2 2 2 2 2; inflows 2 2 2 2 2; inflows 0; irrigation 0
+    season Autumn; inflows 1 200 1 050; irrigation 0
+    season Late winter; inflows 2 2 # 0 0; irrigation 1
+    table T; levels 0-2 release 2 1 1
+    """
+  expected = """
+    Capacity: 2 units
+    Years of inflows: 11 in Monsoon, 4 in Autumn, 2 in Late winter
+    Shortage limit: 10.00% in each season
+
+    Shortage, Fields short, Empty and Spill are long-run chances. A shortage is when
+    the turbine or the fields get less than they ask for. Turbine and Spilled are
+    average units of water.
+
+    Table T
+      From any level, years come to start at levels 0, 2.
+      Season       Shortage  Fields short   Empty   Spill  Turbine  Spilled
+      Monsoon         0.76%            0%  16.67%      0%     1.98     0.00
+      Autumn             0%            0%   8.33%  50.00%     1.00    61.83
+      Late winter        0%            0%   8.33%      0%     1.00     0.00
+
+    Ranking
+      #  Table  Worst shortage  Turbine a year  Spilled a year  Limit
+      1  T               0.76%            3.98           61.83  kept
+
+    Recommended: T
+
+    """
+  with_tool(() => { expect report_on(plan) == expected })
+}
