@@ -964,3 +964,37 @@ test "the report shows a record that was pasted twice, split or cut short" with 
     """
   with_tool(() => { expect report_on(plan) == expected })
 }
+
+// How many years are on each of a season's lines of inflows.
+data TypedRecord { first_line: LineLength, more_lines: [LineLength?; 2] }
+type LineLength = one | two | thousand
+
+fn TypedRecord.line_lengths(self) -> List<Int> {
+  ([@first_line] + @more_lines.filter_map(length => length)).map(length => match length {
+    :one => 1
+    :two => 2
+    :thousand => 1000
+  })
+}
+
+test "the report has each season's number of years, however they were typed" (
+  first: TypedRecord,
+  more: [TypedRecord?; 3],
+  is_exact: Bool,
+) with scenarios {
+  var plan = "capacity 0; shortage limit 0%; table t; level 0 release 0"
+  var counts = List<Int>(), listed = List<Text>()
+  for index, record in [first] + more.filter_map(record => record) {
+    name = "month {9 - index}"  // so that the year's order isn't that of the names
+    plan.add("; season {name}; irrigation 0")
+    for length in record.line_lengths() { plan.add("; inflows{" 7".repeat(length)} # 0 0") }
+    counts.push(record.line_lengths().sum())
+    listed.push("{counts[index]} in {name}")
+  }
+
+  shown = if Set.of(counts).size == 1 { "{counts[0]} in each season" } else { listed.join(", ") }
+  with_tool(() => {
+    expect report_on(plan, if is_exact { "--exact" } else { "" })
+      .starts_with("Capacity: 0 units\nYears of inflows: {shown}\nShortage limit: ")
+  })
+}
