@@ -27,6 +27,7 @@
 12. The gain is compared with the margin exactly, before any rounding.
 13. `in use` and `margin` change no odds and nothing in the ranking. They add one line to the
     report's opening, and can change its last line.
+14. The report shows exactly how many years it counted in each season.
 
 ## Other rules
 - A shortage is a season in which the water runs out before irrigation and the table's release have
@@ -66,6 +67,7 @@
 - Neither `in use` nor `margin` ends the season or table that it stands in. A `margin` with no
   `in use` is reported at its own line.
 - A number in the limit or the margin can have at most 5,000 digits.
+- A count of years is printed with no comma, even from 1000 up.
 - Printed numbers are rounded to two places, with halves up. "0%" means impossible and "100%" means
   certain; what would only round to those is "<0.01%" or ">99.99%".
 - Every season needs an `irrigation` line, even if it's 0. A limit needs its `%` or its `/`.

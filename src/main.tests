@@ -34,6 +34,7 @@ fn report_on(plan: Str, options: Str = "") -> Text {
 test "a whole report" with scenarios {
   expected = """
     Capacity: 2 units
+    Years of inflows: 3 in wet, 2 in dry
     Shortage limit: 16.67% in each season
 
     Shortage, Fields short, Empty and Spill are long-run chances. A shortage is when
@@ -429,6 +430,7 @@ test "with needs, the report shows how often the village is short" with scenario
     """
   expected = """
     Capacity: 2 units
+    Years of inflows: 3 in each season
     Shortage limit: 11/18 in each season
 
     Shortage, Fields short, Empty and Spill are long-run chances. A shortage is when
@@ -480,6 +482,7 @@ test "with prices, the table that earns the most beats one with more turbine wat
     """
   expected = """
     Capacity: 20 units
+    Years of inflows: 10 in each season
     Shortage limit: 10.00% in each season
 
     Shortage, Fields short, Empty and Spill are long-run chances. A shortage is when
@@ -724,7 +727,7 @@ test "the table in use and its margin change no odds and nothing in the ranking"
     without = report_on(SmallPlan { ..small, in_use: none }.text(), "--exact --levels")
     printed = report_on(SmallPlan { ..small, in_use }.text(), "--exact --levels")
     var lines = printed.lines()
-    expect lines.remove(2).starts_with("In use: ")
+    expect lines.remove(3).starts_with("In use: ")
     expect lines[..lines.size - 1] == without.lines()[..without.lines().size - 1]
   })
 }
@@ -755,6 +758,7 @@ const cautious_and_nudged = """
 test "a gain of 0.75% isn't worth a change under a margin of 3%" with scenarios {
   expected = """
     Capacity: 20 units
+    Years of inflows: 10 in each season
     Shortage limit: 10.00% in each season
     In use: Cautious, with a margin of 3.00%
 
@@ -811,7 +815,7 @@ test "a gain beyond the margin brings the first table in place of the one in use
     """
   with_tool(() => {
     printed = report_on(plan)
-    expect printed.lines()[2] == "In use: Cautious, with a margin of 3.00%"
+    expect printed.lines()[3] == "In use: Cautious, with a margin of 3.00%"
     expect printed.ends_with(ending)
   })
 }
@@ -828,6 +832,7 @@ fn old_and_new_way(more_lines: Str) -> Text {
 test "a gain that's exactly the margin isn't worth a change" with scenarios {
   expected = """
     Capacity: 1 unit
+    Years of inflows: 2 in each season
     Shortage limit: 1/10 in each season
     In use: Old way, with a margin of 1/4
 
@@ -861,7 +866,7 @@ test "a gain that's exactly the margin isn't worth a change" with scenarios {
 test "a gain that's beyond the margin by less than the rounding is worth a change" with scenarios {
   with_tool(() => {
     printed = report_on(old_and_new_way("in use Old way; margin 24.999%"))
-    expect printed.lines()[2] == "In use: Old way, with a margin of 25.00%"
+    expect printed.lines()[3] == "In use: Old way, with a margin of 25.00%"
     expect printed.ends_with("\nRecommended: New way (in place of Old way)\n")
   })
 }
@@ -892,7 +897,7 @@ test "a tie in income isn't worth a change, even with no margin" with scenarios 
     """
   with_tool(() => {
     printed = report_on(plan)
-    expect printed.lines()[2] == "In use: Quiet, with a margin of 0%"
+    expect printed.lines()[3] == "In use: Quiet, with a margin of 0%"
     expect printed.ends_with(ending)
   })
 }
@@ -915,7 +920,7 @@ test "if the table in use gives nothing, any gain is beyond the margin" with sce
     """
   with_tool(() => {
     printed = report_on(plan)
-    expect printed.lines()[2] == "In use: Shut, with a margin of 100%"
+    expect printed.lines()[3] == "In use: Shut, with a margin of 100%"
     expect printed.ends_with(ending)
   })
 }

@@ -3,7 +3,7 @@ import unicode { Align }
 import ./fraction { Fraction }
 import ./odds { Outlook }
 import ./patterns { Pattern }
-import ./plan { InUse, Plan }
+import ./plan { InUse, Plan, Season }
 import ./ranking { Ranking, Standing }
 
 pub data Style { is_exact: Bool, shows_levels: Bool }
@@ -69,6 +69,7 @@ proof fn joining_keeps_start(sections: [Text], index: Int, start: [u8]) {
 fn introduction(plan: Plan, style: Style) -> Text {
   var opening = """
     Capacity: {plan.capacity.with_noun("unit", "units")}
+    Years of inflows: {years_text(plan.seasons)}
     Shortage limit: {style.chance(plan.shortage_limit)} in each season
 
     """
@@ -92,6 +93,13 @@ fn introduction(plan: Plan, style: Style) -> Text {
   }
 
   opening
+}
+
+// The counts have no commas of their own, since commas separate the seasons.
+fn years_text(seasons: [Season]) -> Text {
+  years = seasons[0].inflows.size
+  if seasons.all(season => season.inflows.size == years) { return "{years} in each season" }
+  seasons.map(season => "{season.inflows.size} in {season.name}").join(", ")
 }
 
 fn table_section(plan: Plan, standing: Standing, style: Style) -> Text {
