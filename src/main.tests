@@ -1003,3 +1003,109 @@ test "the report has each season's number of years, however they were typed" (
       .starts_with("Capacity: 0 units\nYears of inflows: {shown}\nShortage limit: ")
   })
 }
+
+test "the report warns of a long run that takes billions of years to come" with scenarios {
+  plan = """
+    capacity 20; shortage limit 5%
+    season Year; inflows 4 4 4 4 4 4 4 4 4 9; irrigation 0
+    table Trap; levels 0-19 release 7; levels 20 release 4
+    table Safe; levels 0-20 release 3
+    """
+  ending = """
+    Table Trap
+      Slow to settle: from levels 0-19, it will probably take over 30 years.
+      From any level, years come to start at level 20.
+      Season  Shortage  Fields short  Empty   Spill  Turbine  Spilled
+      Year          0%            0%     0%  10.00%     4.00     0.50
+
+    Table Safe
+      From any level, years come to start at level 20.
+      Season  Shortage  Fields short  Empty  Spill  Turbine  Spilled
+      Year          0%            0%     0%   100%     3.00     1.50
+
+    Ranking
+      #  Table  Worst shortage  Turbine a year  Spilled a year  Limit
+      1  Trap               0%            4.00            0.50  kept   slow to settle
+      2  Safe               0%            3.00            1.50  kept
+
+    Recommended: Trap
+
+    """
+  with_tool(() => { expect report_on(plan).ends_with(ending) })
+}
+
+test "a start that takes 31 years is slow, and one that takes 30 isn't" with scenarios {
+  plan = """
+    capacity 32; shortage limit 0%
+    season Wet; inflows 3; irrigation 0
+    season Dry; inflows 0; irrigation 1
+    table Creep; levels 0-32 release 1 0
+    """
+  ending = """
+    Table Creep
+      Slow to settle: from level 0, it will probably take over 30 years.
+      From any level, years come to start at level 31.
+      Season  Shortage  Fields short  Empty  Spill  Turbine  Spilled
+      Wet            0             0      0      1        1        1
+      Dry            0             0      0      0        0        0
+
+      The chance that each season starts at each level:
+      Level  Wet  Dry
+         31    1    0
+         32    0    1
+
+    Ranking
+      #  Table  Worst shortage  Turbine a year  Spilled a year  Limit
+      1  Creep               0               1               1  kept   slow to settle
+
+    Recommended: Creep
+
+    """
+  with_tool(() => { expect report_on(plan, "--exact --levels").ends_with(ending) })
+}
+
+test "a table can have both several patterns and slow starts" with scenarios {
+  plan = """
+    capacity 100; shortage limit 1/2
+    season Year; inflows 2 3; irrigation 0
+    table Split; levels 0 release 3; levels 1 release 0; levels 2 release 4; levels 3-100 release 0
+    table Open; levels 0-100 release 10
+    table Drain; levels 0-100 release 3
+    """
+  ending = """
+    Table Drain
+      Slow to settle: from levels 16-100, it will probably take over 30 years.
+      From any level, years come to start at level 0.
+      Season  Shortage  Fields short  Empty  Spill  Turbine  Spilled
+      Year      50.00%            0%   100%     0%     2.50     0.00
+
+    Table Split
+      The long-run pattern depends on the starting level. There are 2 patterns.
+      Slow to settle: from levels 1, 3-24, it will probably take over 30 years.
+
+      Pattern 1 is reached from level 0, and sometimes from level 2.
+      Years come to start at level 0.
+      Season  Shortage  Fields short  Empty  Spill  Turbine  Spilled
+      Year      50.00%            0%   100%     0%     2.50     0.00
+
+      Pattern 2 is reached from levels 1, 3-100, and sometimes from level 2.
+      Years come to start at level 100.
+      Season  Shortage  Fields short  Empty  Spill  Turbine  Spilled
+      Year          0%            0%     0%   100%     0.00     2.50
+
+    Table Open
+      From any level, years come to start at level 0.
+      Season  Shortage  Fields short  Empty  Spill  Turbine  Spilled
+      Year        100%            0%   100%     0%     2.50     0.00  over the limit
+
+    Ranking
+      #  Table  Worst shortage  Turbine a year  Spilled a year  Limit
+      1  Drain          50.00%            2.50            0.00  kept    slow to settle
+      2  Split          50.00%            0.00            2.50  kept    depends on the starting level (worst shown), and slow to settle
+      3  Open             100%            2.50            0.00  broken
+
+    Recommended: Drain
+
+    """
+  with_tool(() => { expect report_on(plan).ends_with(ending) })
+}
