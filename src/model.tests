@@ -3,7 +3,7 @@
 import ./fraction { Fraction }
 import ./odds
 import ./plan { Plan }
-import ./samples { SmallPlan }
+import ./samples { DeepPlan, SmallPlan, plan_of }
 
 // One table of a plan. It has a release for each season and level, and doesn't use the bands.
 data Model { plan: Plan, releases: List<List<Int>> }
@@ -122,6 +122,54 @@ pub fn worst_figures(small: SmallPlan, table: Int) -> List<F64> {
 pub fn depends_on_start(small: SmallPlan, table: Int) -> Bool {
   future = Model(small, table).far_future()
   future.any(row => not is_close(row, future[0]))
+}
+
+// The level that a year ends at, for each way that its inflows can fall.
+fn Model.year_from(self, start: Int) -> List<Int> {
+  var ends: List<Int> = [start]
+  for index, season in @plan.seasons {
+    ends = ends.flat_map(level => {
+      season.inflows.map(inflow => @live_season(index, level, inflow).end_level)
+    })
+  }
+
+  ends
+}
+
+// The starts from which it's less likely than not that, 30 years on, the reservoir is at a level
+// that it's sure to come back to. This counts exactly, since a year can only fall in 16 ways.
+pub fn slow_starts(deep: DeepPlan) -> List<Int> {
+  plan = plan_of(deep.text())
+  levels = List.filled_by(plan.capacity + 1, level => level)
+  model = Model {
+    plan,
+    releases: List.filled_by(2, season => levels.map(level => deep.release(season, level))),
+  }
+
+  years = levels.map(start => model.year_from(start))
+  var leads = years.map(year => levels.map(end => year.has(end)))
+  for middle in levels {
+    for start in levels {
+      for end in levels {
+        if leads[start][middle] and leads[middle][end] { leads[start][end] = true }
+      }
+    }
+  }
+
+  lasting = levels.filter(level => levels.all(end => leads[end][level] or not leads[level][end]))
+  levels.filter(start => {
+    var ways = levels.map(level => i128(Int(level == start)))
+    for _ in 0..30 {
+      var next = List.filled(levels.size, i128(0))
+      for level, year in years {
+        for end in year { next[end] += ways[level] }
+      }
+
+      ways = next
+    }
+
+    2 * lasting.sum(level => ways[level]) < ways.sum()
+  })
 }
 
 pub fn is_close(a: [F64], b: [F64]) -> Bool {

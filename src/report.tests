@@ -1,6 +1,7 @@
 // Reads each table's section back, and compares it with the odds. main.tests has the exact layout.
+import ./model
 import ./odds { TableOdds }
-import ./samples { SmallPlan, plan_of }
+import ./samples { DeepPlan, SmallPlan, plan_of }
 
 // The levels in a text such as "levels 0-2, 4."
 fn named_levels(phrase: Str) -> List<Int> {
@@ -138,4 +139,50 @@ test "a cycle of three years is reported, in a pattern that isn't the first" {
   outlooks = odds.assess(plan, plan.tables[0]).outlooks
   expect outlooks.map(outlook => outlook.pattern.period) == [1, 3]
   expect_sections(plan)
+}
+
+fn rounded_report(plan: Plan) -> Text {
+  text(plan, ranking.rank_plan(plan), Style { is_exact: false, shows_levels: false })
+}
+
+fn slow_starts_in(printed: Str) -> List<Int> {
+  named_levels(rest_of_line(printed, "  Slow to settle: from ").cut_text(" it will ").0)
+}
+
+test "every slow start is reported, and no other" (deep: DeepPlan) {
+  printed = rounded_report(plan_of(deep.text()))
+  expected = model.slow_starts(deep)
+  expect slow_starts_in(printed) == expected
+  expect printed.contains("Slow to settle") == not expected.is_empty()
+  expect rows_under(printed, "Limit")[0].ends_with(" slow to settle") == not expected.is_empty()
+}
+
+// Level 1 is emptied in its first year. The other 29 years then bring 145 units on average, and
+// fill the reservoir exactly as often as not.
+test "a chance of exactly one half isn't slow" {
+  plan = plan_of("""
+    capacity 146; season a; inflows 0 2 4 6 8 10; irrigation 0
+    table t; level 0 release 0; level 1 release 11; levels 2-146 release 0
+    """)
+  expect slow_starts_in(rounded_report(plan)).is_empty()
+
+  deeper = plan_of("""
+    capacity 148; season a; inflows 0 2 4 6 8 10; irrigation 0
+    table t; level 0 release 0; level 1 release 11; levels 2-148 release 0
+    """)
+  expect slow_starts_in(rounded_report(deeper)) == [1]
+}
+
+// From level 97, a year is as likely to end full for good as to end empty, which is too far to come
+// back from in time. But with a middling inflow, it ends at 97 again, and 30 of those can follow.
+test "a chance that's below one half by 10^-40 is slow" {
+  (middling, is_slow) = each(("", false), ("1", true))
+  plan = plan_of("""
+    capacity 100
+    season a; inflows{" 0 2".repeat(10)} {middling}; irrigation 0
+    season b; inflows 100; irrigation 0
+    table t; levels 0-96 release 0 100; level 97 release 0 197; level 98 release 0 101
+    levels 99-100 release 0
+    """)
+  expect slow_starts_in(rounded_report(plan)).has(97) == is_slow
 }

@@ -153,3 +153,45 @@ pub fn plan_of(text: Str) -> Plan {
 }
 
 pub fn chain_of(text: Str) -> Chain { first_chain(plan_of(text)) }
+
+// A generated plan with one table, whose reservoir is deep enough to take decades to fill or drain.
+pub data DeepPlan {
+  capacity: Deep,
+  season: DeepSeason,
+  second_season: DeepSeason?,
+  lowest_releases: [Trickle; 2],
+  rows: [DeepRow?; 3],
+}
+
+pub data DeepSeason { inflow: Trickle, more_inflows: [Trickle?; 3] }
+
+// A row that reaches this far down from the top, and overrides the earlier ones.
+pub data DeepRow { depth: Depth, releases: [Trickle; 2] }
+
+pub type Deep = Int where 25 <= it <= 50
+pub type Depth = Int where 0 <= it <= 50
+pub type Trickle = Int where 0 <= it <= 3
+
+pub fn DeepPlan.release(self, season: Int, level: Int) -> Int {
+  row = @rows.filter_map(row => row).last_where(row => @capacity - level <= row.depth)
+    else return @lowest_releases[season]
+  row.releases[season]
+}
+
+// The plan as a user would write it, with a semicolon at the end of each line.
+pub fn DeepPlan.text(self) -> Text {
+  seasons = [@season] + [@second_season].filter_map(season => season)
+  var text = "capacity {@capacity};"
+  for index, season in seasons {
+    inflows = [season.inflow] + season.more_inflows.filter_map(inflow => inflow)
+    text.add("season s{index}; inflows {spaced(inflows.map(n => Units(n)))}; irrigation 0;")
+  }
+
+  text.add("table t;")
+  for level in 0..=@capacity {
+    releases = List.filled_by(seasons.size, season => Units(@release(season, level)))
+    text.add("level {level} release {spaced(releases)};")
+  }
+
+  text
+}
