@@ -28,6 +28,8 @@
 13. `in use` and `margin` change no odds and nothing in the ranking. They add one line to the
     report's opening, and can change its last line.
 14. The report shows exactly how many years it counted in each season.
+15. Every slow start is reported, and no other, judged before any rounding.
+16. Slow starts change no odds, no place in the ranking and no recommendation.
 
 ## Other rules
 - A shortage is a season in which the water runs out before irrigation and the table's release have
@@ -37,7 +39,7 @@
 - A need doesn't raise the release, so a table that asks for less leaves the village short even when
   the reservoir is full. A need of 0 is always met, even when the fields are short.
 - The village's chance of being short is a long-run one, like the others. The first years after a
-  low start aren't judged by themselves.
+  low start aren't held to the limit, even if that start is slow.
 - Income comes from the water that the turbine really gets, at each level and inflow, and not from
   the average. The units up to the need earn `price`, and the rest earn `surplus price` if the
   season has one. So with a need of 0, every unit earns the surplus price.
@@ -59,6 +61,9 @@
   those orders, and turbine water settles no tie.
 - If a table has several patterns, each of its figures in the ranking is the worst of any pattern,
   so they may come from different ones. Every level from empty to full counts as a possible start.
+- A table with slow starts and several patterns lists them once, under the warning about the
+  patterns. Its note in the ranking is "depends on the starting level (worst shown), and slow to
+  settle". The last line doesn't mention either.
 - The gain and the margin are worked out from the ranking's figures, so each table with several
   patterns counts at its worst, whichever pattern the reservoir is in today.
 - Only income or, without prices, turbine water counts as a gain. Fewer shortages or less spill

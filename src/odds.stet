@@ -8,11 +8,17 @@ import ./patterns { Pattern }
 import ./plan { Plan, ReleaseTable }
 import ./routes { leads_to }
 import ./settle
+import ./slowness
 import ./uniqueness
 import ./water { Units }
 
 // A table has one outlook for each pattern that it can settle into.
-pub data TableOdds { name: Text, chain: Chain, outlooks: List<Outlook> } where outlooks.size > 0
+pub data TableOdds {
+  name: Text,
+  chain: Chain,
+  outlooks: List<Outlook>,
+  slow_starts: List<Int>,  // in rising order
+} where outlooks.size > 0
 
 // `weights` has each level's settled weight at the start of the year. Those of the other seasons
 // would take many times the memory, so `level_chances` works them out when they're wanted.
@@ -131,7 +137,9 @@ pub fn assess(plan: Plan, table: ReleaseTable) -> TableOdds {
 
   chain = Chain(plan, table)
   outlooks = patterns.find(chain).map(pattern => outlook(chain, pattern))
-  found = TableOdds { name: table.name, chain, outlooks }
+  goals = outlooks.flat_map(outlook => outlook.pattern.levels)
+  slow_starts = slowness.slow_starts(chain, goals)
+  found = TableOdds { name: table.name, chain, outlooks, slow_starts }
   proof no_outlook_is_missed(found.chain, found)
   proof several_if_start_matters(found.chain, found)
   found

@@ -154,7 +154,7 @@ fn made_up_table(name: Str, figures: [Figures], has_prices: Bool) -> TableOdds {
   })
 
   stage = Stage { capacity: 0, irrigation: 0, inflows: [0], releases: [0] }
-  TableOdds { name, chain: Chain { capacity: 0, stages: [stage] }, outlooks }
+  TableOdds { name, chain: Chain { capacity: 0, stages: [stage] }, outlooks, slow_starts: [] }
 }
 
 // The tables' positions in the plan, best first, under a limit of `limit` halves.

@@ -5,6 +5,7 @@ import ./odds { Outlook }
 import ./patterns { Pattern }
 import ./plan { InUse, Plan, Season }
 import ./ranking { Ranking, Standing }
+import ./slowness { years_allowed }
 
 pub data Style { is_exact: Bool, shows_levels: Bool }
 
@@ -112,6 +113,11 @@ fn table_section(plan: Plan, standing: Standing, style: Style) -> Text {
     section.add("There are {outlooks.size} patterns.\n")
   }
 
+  if not standing.odds.slow_starts.is_empty() {
+    section.add("  Slow to settle: from {levels_text(standing.odds.slow_starts)}, ")
+    section.add("it will probably take over {years_allowed} years.\n")
+  }
+
   for index, outlook in outlooks {
     pattern = outlook.pattern
     if outlooks.size > 1 {
@@ -203,7 +209,11 @@ fn ranking_section(plan: Plan, ranked: Ranking, style: Style) -> Text {
     if standing.least_income is some(income) { row.push(style.amount(income)) }
     for amount in [standing.least_turbine, standing.most_spill] { row.push(style.amount(amount)) }
     row.push(if standing.keeps_limit { "kept" } else { "broken" })
-    if standing.odds.outlooks.size > 1 { row.push("depends on the starting level (worst shown)") }
+
+    var notes = List<Text>()
+    if standing.odds.outlooks.size > 1 { notes.push("depends on the starting level (worst shown)") }
+    if not standing.odds.slow_starts.is_empty() { notes.push("slow to settle") }
+    if not notes.is_empty() { row.push(notes.join(", and ")) }
     rows.push(row)
   }
 
