@@ -43,6 +43,12 @@ pub spec fn TableOdds.are_odds_of(self, plan: Plan, table: ReleaseTable) -> Bool
     and @chain.follows(plan, table)
     and @is_for(@chain)
     and @misses_nothing(@chain)
+    and slowness.are_slow_starts(@chain, @settled_levels(), @slow_starts)
+}
+
+// The levels at which years come to start, in any pattern.
+spec fn TableOdds.settled_levels(self) -> [Int] {
+  @outlooks.flat_map(outlook => outlook.pattern.levels)
 }
 
 // Each season has the figures that the plan calls for, and the village is never short more often

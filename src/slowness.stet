@@ -3,9 +3,12 @@
 //
 // This works backward from the end of the last year, so one pass covers every start. The exact
 // counts grow by a few bits each season, so they're only worked out if machine words can't decide.
+part proofs/slowness
+
 import big { Nat }
-import ./chain { Chain, Stage }
+import ./chain { Chain, Stage, values }
 import ./fraction { nat }
+import ./water { Units }
 
 pub const years_allowed = 30
 
@@ -40,8 +43,21 @@ spec fn ways_to_goal(chain: Chain, goals: [Int], years: Int, season: Int, level:
   })
 }
 
+// Whether `starts` has every slow start, and no other.
+pub spec fn are_slow_starts(chain: Chain, goals: [Int], starts: [Int]) -> Bool {
+  (every start in starts { 0 <= start <= chain.capacity })
+    and every level in 0..=chain.capacity { starts.has(level) == is_slow(chain, goals, level) }
+}
+
+spec fn are_verdicts(chain: Chain, goals: [Int], verdicts: [Bool]) -> Bool {
+  verdicts.size == chain.capacity + 1
+    and every level, verdict in verdicts { verdict == is_slow(chain, goals, level) }
+}
+
 // Returns them in rising order.
 pub fn slow_starts(chain: Chain, goals: [Int]) -> List<Int> {
+  claim are_slow_starts(chain, goals, result)
+
   verdicts = judge_by_estimate(chain, goals) else judge_by_count(chain, goals)
   List.filled_by(verdicts.size, level => level).filter(level => verdicts[level])
 }
@@ -52,14 +68,25 @@ const half = certain / 2
 
 // For each level, whether it's slow. Returns none if the rounding leaves any in doubt.
 fn judge_by_estimate(chain: Chain, goals: [Int]) -> List<Bool>? {
+  claim if result is some(verdicts) { are_verdicts(chain, goals, verdicts) }
+
   var estimates = List.filled_by(chain.capacity + 1, level => certain * Int(goals.has(level)))
   var most_lost = 0
-  for _ in 0..years_allowed {
-    // Another year only takes averages, so it can't bring any below one half again.
-    if estimates.all(estimate => estimate >= half) { return estimates.map(_ => false) }
+  for years in 0..years_allowed {
+    invariant are_estimates(chain, goals, years, 0, estimates, most_lost)
 
-    for stage in reverse chain.stages {
-      estimates = estimates_before(stage, estimates)
+    // Another year only takes averages, so it can't bring any below one half again.
+    if estimates.all(estimate => estimate >= half) {
+      proof likely_stays_likely(chain, goals, years, years_allowed, 0)
+      return estimates.map(_ => false)
+    }
+
+    for season, stage in reverse chain.stages {
+      invariant are_estimates(chain, goals, years + 1, season, estimates, most_lost)
+
+      before = estimates_before(stage, estimates)
+      proof season_loses_one(chain, goals, years + 1, season, before, estimates, most_lost)
+      estimates = before
       most_lost += 1
     }
   }
@@ -71,6 +98,7 @@ fn judge_by_estimate(chain: Chain, goals: [Int]) -> List<Bool>? {
 // The estimates at the start of a season, given those at its end.
 fn estimates_before(stage: Stage, after: [Int]) -> List<Int> {
   require after.size == stage.capacity + 1
+  claim are_rounded_means(stage, result, after)
 
   List.filled_by(after.size, level => {
     total = stage.inflows.sum(inflow => i128(after[stage.flow(level, inflow).end_level]))
@@ -79,11 +107,19 @@ fn estimates_before(stage: Stage, after: [Int]) -> List<Int> {
 }
 
 fn judge_by_count(chain: Chain, goals: [Int]) -> List<Bool> {
+  claim are_verdicts(chain, goals, result)
+
   var counts = List.filled_by(chain.capacity + 1, level => nat(Int(goals.has(level))))
   var whole = nat(1)
-  for _ in 0..years_allowed {
-    for stage in reverse chain.stages {
-      counts = counts_before(stage, counts)
+  for years in 0..years_allowed {
+    invariant whole.value() == all_ways(chain, years, 0)
+    invariant are_counts(chain, goals, years, 0, values(counts))
+
+    for season, stage in reverse chain.stages {
+      invariant whole.value() == all_ways(chain, years + 1, season)
+      invariant are_counts(chain, goals, years + 1, season, values(counts))
+
+      counts = List.filled_by(counts.size, level => count_before(stage, counts, level))
       whole = whole.mul(nat(stage.inflows.size))
     }
   }
@@ -91,16 +127,17 @@ fn judge_by_count(chain: Chain, goals: [Int]) -> List<Bool> {
   counts.map(count => count.add(count).compare(whole) < 0)
 }
 
-// The counts at the start of a season, given those at its end.
-fn counts_before(stage: Stage, after: [Nat]) -> List<Nat> {
-  require after.size == stage.capacity + 1
+// The count at the start of a season, given those at its end.
+fn count_before(stage: Stage, after: [Nat], level: Int) -> Nat {
+  require after.size == stage.capacity + 1, 0 <= level <= stage.capacity
+  claim result.value() == sum_at_ends(stage, values(after), level, stage.inflows)
 
-  List.filled_by(after.size, level => {
-    var total = Nat.zero()
-    for inflow in stage.inflows {
-      total = total.add(after[stage.flow(level, inflow).end_level])
-    }
+  var total = Nat.zero()
+  for done, inflow in stage.inflows {
+    invariant total.value() == sum_at_ends(stage, values(after), level, stage.inflows[..done])
 
-    total
-  })
+    total = total.add(after[stage.flow(level, inflow).end_level])
+  }
+
+  total
 }
