@@ -1109,3 +1109,41 @@ test "a table can have both several patterns and slow starts" with scenarios {
     """
   with_tool(() => { expect report_on(plan).ends_with(ending) })
 }
+
+test "a Nepali name is the same however its vowel signs and spaces were typed" with scenarios {
+  plan = """
+    capacity 0; shortage limit 10%; in use छ\u{93e}\u{947}ट\u{93e}\u{947}\u{2800}2
+    season Year; inflows 2; irrigation 0
+    table छोटो 2; levels 0 release 2
+    table लामो; levels 0 release 1
+    """
+  ending = """
+    Ranking
+      #  Table   Worst shortage  Turbine a year  Spilled a year  Limit
+      1  छोटो 2              0%            2.00            0.00  kept
+      2  लामो                0%            1.00            1.00  kept
+
+    Recommended: छोटो 2 (a change isn't worth it)
+
+    """
+  with_tool(() => {
+    printed = report_on(plan)
+    expect printed.lines()[3] == "In use: छोटो 2, with a margin of 0%"
+    expect printed.ends_with(ending)
+  })
+}
+
+test "a Nepali name that reads like an earlier one, or a blank cell, is refused" with scenarios {
+  (paush, short) = ("प\u{93e}\u{948}ष", "छ\u{93e}\u{947}टो")
+  (lines, message) = each(
+    ("season {paush}; inflows 1; irrigation 0", "the name '{paush}' is used twice"),
+    ("table {short}; levels 0 release 9", "the name '{short}' is used twice"),
+    ("table \u{2800}; levels 0 release 9", "the name is blank"),
+  )
+  plan = "capacity 0; shortage limit 10%; season पौष; inflows 2; irrigation 0; "
+    + "table छोटो; levels 0 release 1; {lines}"
+  with_tool(() => {
+    expect run_command("-", input: plan.replace(";", "\n"))
+      == CommandResult { exit_code: 1, stderr: "release-odds: line 8: {message}\n" }
+  })
+}
