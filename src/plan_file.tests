@@ -239,8 +239,14 @@ test "a name that can't be seen is refused" {
   expect complaint("Careful", each("\u{a0}", "\u{200b}")) == "12: the name is blank"
 }
 
-// A name is a word or two, and may be typed with capitals, odd spaces and invisible characters.
-type Word = dry | wet
+// A name is a word or two, and may be typed with capitals, odd spaces, invisible characters and
+// vowel signs in two parts.
+table Word | text: Str | in_parts: Str {
+  dry      | "dry"     | "dry"
+  wet      | "wet"     | "wet"
+  short    | "छोटो"    | "छ\u{93e}\u{947}ट\u{93e}\u{947}"
+  paush    | "पौष"     | "प\u{93e}\u{948}ष"
+}
 
 table Space   | text: Str {
   plain       | " "
@@ -248,6 +254,7 @@ table Space   | text: Str {
   no_break    | "\u{a0}"
   thin        | " \u{202f}"
   ideographic | "\u{3000}"
+  braille     | "\u{2800}"
 }
 
 table Invisible | text: Str {
@@ -258,12 +265,22 @@ table Invisible | text: Str {
   byte_order    | "\u{feff}"
 }
 
-data TypedName { words: [Word?; 2], is_upper: Bool, space: Space, invisible: Invisible }
+data TypedName {
+  words: [Word?; 2],
+  is_upper: Bool,
+  splits_vowels: Bool,
+  space: Space,
+  invisible: Invisible,
+}
 
 fn TypedName.meant(self) -> List<Word> { @words.filter_map(word => word) }
 
 fn TypedName.text(self) -> Text {
-  spelled = @meant().map(word => word.name[..1] + @invisible.text + word.name[1..])
+  spelled = @meant().map(word => {
+    typed = if @splits_vowels { word.in_parts } else { word.text }
+    typed.char_list().map(char => "{char}").join(@invisible.text)
+  })
+
   name = spelled.join(@space.text) + @space.text + @invisible.text
   if @is_upper { name.upper_ascii() } else { name }
 }
@@ -277,6 +294,44 @@ test "names are accepted exactly when a reader can tell them apart" (names: [Typ
   for named in [tables, seasons] {
     expect (complaint(sample, "{start}\n{named}") == "accepted") == are_clear
   }
+}
+
+test "a name is the same in any two ways of typing it" (name: TypedName, style: TypedName) {
+  if name.meant().is_empty() { return }
+
+  again = TypedName { ..style, words: name.words }.text()
+  text = "{sample}\ntable {name.text()}\nlevels 0-4 release 1"
+  plan = parse("in use {again}\n{text}")
+  expect plan.in_use?.name == plan.tables[1].name
+  expect complaint(sample, "{text}\ntable {again}\nlevels 0-4 release 1").ends_with("used twice")
+}
+
+// Each is drawn with a bar, with one flag or two, or with a bar and then the flags.
+table VowelSign | text: Str | strokes: Str {
+  absent        | ""        | ""
+  aa            | "\u{93e}" | "|"
+  e             | "\u{947}" | "1"
+  ai            | "\u{948}" | "2"
+  o             | "\u{94b}" | "|1"
+  au            | "\u{94c}" | "|2"
+}
+
+test "vowel signs make the same name exactly when they have the same strokes in the same order" {
+  signs = [each(VowelSign.all), each(VowelSign.all), each(VowelSign.all)]
+  name = "क" + signs.map(sign => sign.text).join("")
+  for first in VowelSign.all {
+    for second in VowelSign.all {
+      tables = "table {name}\nlevels 0-4 release 1\ntable क{first.text}{second.text}"
+      are_alike = signs.map(sign => sign.strokes).join("") == first.strokes + second.strokes
+      expect (complaint("table Careful", tables) == "accepted") == not are_alike
+    }
+  }
+}
+
+test "other lookalikes are different names" {
+  (one, other) = each(("आ", "अ\u{93e}"), ("ओ", "आ\u{947}"), ("A", "\u{410}"))
+  expect complaint("table Careful", "table {one}\nlevels 0-4 release 1\ntable {other}")
+    == "accepted"
 }
 
 test "a table covers each level and season exactly once" {
