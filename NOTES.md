@@ -80,12 +80,11 @@
   that has none. A `surplus price` without both beside it is reported at its own line.
 - A price has a digit on each side of its point, and no third place, so `.5`, `5.` and `4.800` are
   refused.
-- No two seasons, or two tables, may have names that differ only in case, in the kind or width of
-  their spaces, or in invisible characters, and no name may be wholly invisible. Letters of two
-  scripts count as different even if they look alike.
+- No name may be wholly invisible. An invisible character between the two parts of ो or ौ doesn't
+  keep them apart. A name is printed as it was typed on its `season` or `table` line.
 - A name may be in any script. Numbers use the digits 0 to 9, with no commas.
-- Spaces and tabs separate words, but a no-break space doesn't, so a `#` beside one isn't a word by
-  itself.
+- Spaces and tabs separate words, but a no-break space or a blank Braille cell doesn't, so a `#`
+  beside one isn't a word by itself.
 - Lines end in LF or CR LF. Any other line break in the middle of a line, such as a bare CR, is
   refused, even in a comment.
 - A capacity of 0 is allowed, for a plant with no storage. The largest is 5,000, however many

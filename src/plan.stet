@@ -44,10 +44,14 @@ pub data ReleaseTable { name: Text, bands: List<Band> }
 // The turbine's release in each season, when the season starts at a level from `low` to `high`.
 pub data Band { low: Units, high: Units, releases: List<Units> } where low <= high
 
-// What a reader can see of a name, leaving aside case and the kind and width of its spaces.
+const blank_braille_cell = "\u{2800}"
+
+// What a reader can see of a name, leaving aside case, the kind and width of its spaces, and
+// whether the Nepali vowel signs o and au were typed in one part or two.
 pub fn appearance(name: Str) -> Text {
   visible = unicode.split_where(name, char => unicode.is_default_ignorable(char)).join("")
-  unicode.name_key(unicode.words(visible).join(" "))
+  spaced = unicode.words(visible.replace(blank_braille_cell, " ")).join(" ")
+  unicode.name_key(spaced.replace("\u{93e}\u{947}", "\u{94b}").replace("\u{93e}\u{948}", "\u{94c}"))
 }
 
 // Each name can be seen, and no two look the same.
