@@ -491,10 +491,13 @@ test "the table in use and its margin may stand anywhere, and change nothing els
 
 test "the table in use is found by any spelling of its name, and by no other name" (
   own: TypedName,
-  written: TypedName,
+  drawn: TypedName,
 ) {
   if own.meant().is_empty() { return }
 
+  // A name of nothing but plain spaces is seldom drawn.
+  written =
+    each(drawn, TypedName { ..drawn, words: [none, none], space: :wide, invisible: :nothing })
   text = "in use {written.text()}\n{sample}\ntable {own.text()}\nlevels 0-4 release 1"
   if written.meant() == own.meant() {
     plan = parse(text)
