@@ -1147,3 +1147,22 @@ test "a Nepali name that reads like an earlier one, or a blank cell, is refused"
       == CommandResult { exit_code: 1, stderr: "release-odds: line 8: {message}\n" }
   })
 }
+
+const size_warning =
+  "release-odds: this many levels may take a lot of time and memory; try a larger unit of water\n"
+
+// An easy plan of any size, since every season fills the reservoir.
+fn flooded(capacity: Int, season_count: Int) -> Text {
+  seasons = List.filled_by(season_count, index => "season {index}\ninflows 9000\nirrigation 0\n")
+  "capacity {capacity}\nshortage limit 10%\n{seasons.join("")}"
+    + "table T\nlevels 0-{capacity} release 100"
+}
+
+test "many seasons bring the warning at a smaller capacity" with scenarios {
+  (capacity, season_count) = each((200, 365), (1847, 13))
+  with_tool(() => {
+    result = run_command("-", input: flooded(capacity, season_count))
+    expect result.exit_code == 0 and result.stdout.ends_with("\nRecommended: T\n")
+    expect result.stderr == size_warning
+  })
+}
