@@ -83,6 +83,13 @@ fn main() -> u8 {
   // Memory grows with the square of the capacity, so no work begins on one above 5,000.
   claim before ranking.rank_plan(plan) { plan.capacity <= 5000 }
 
+  // A large plan is warned of before its work begins, and no other is. One warning is enough.
+  claim before ranking.rank_plan(plan) {
+    (io.print_error called) == (plan.capacity > 2000 or plan.capacity * plan.seasons.size > 24_000)
+  }
+
+  claim io.print_error.calls.size <= 1
+
   // What's printed is the report on the ranking of the plan that was read, and nothing else.
   claim before ranking.rank_plan(plan) { read_plan returned plan }
   claim before report.text(plan, ranked, _) { ranking.rank_plan(plan) returned ranked }

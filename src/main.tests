@@ -1166,3 +1166,19 @@ test "many seasons bring the warning at a smaller capacity" with scenarios {
     expect result.stderr == size_warning
   })
 }
+
+test "the warning begins just above either size, and is printed once" with scenarios {
+  (capacity, season_count, is_large) = each(
+    (2000, 12, false),
+    (2000, 13, true),
+    (2001, 1, true),
+    (2001, 13, true),
+    (1846, 13, false),
+    (100, 240, false),
+    (100, 241, true),
+  )
+  with_tool(() => {
+    result = run_command("-", input: flooded(capacity, season_count))
+    expect result.exit_code == 0 and result.stderr == if is_large { size_warning } else { "" }
+  })
+}
