@@ -90,5 +90,6 @@
 - A capacity of 0 is allowed, for a plant with no storage. The largest is 5,000, however many
   seasons there are.
 - Any amount of water but the capacity can be at most 10^18, and the levels times the seasons at
-  most 2^30. Both come from the machine, which would run out of memory well before the second. Many
-  seasons or tables bring no warning.
+  most 2^30. Both come from the machine, which would run out of memory well before the second.
+- The warning about size doesn't count the tables or the years of inflows, so many of those bring
+  none.

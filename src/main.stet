@@ -39,8 +39,9 @@ fn read_plan(file: cli.FileOrDash) -> Plan {
   }
 }
 
-// Above this capacity, a table can take minutes.
+// Above either of these, a table can take minutes.
 const comfortable_capacity = 2000
+const comfortable_size = 24_000  // the capacity times the number of seasons
 
 // The usual cause of a huge plan is a unit that's too small, such as the liter.
 fn check_size(plan: Plan) {
@@ -49,7 +50,7 @@ fn check_size(plan: Plan) {
     fail Failure.bad_plan("there are too many levels to work through; {advice}")
   }
 
-  if plan.capacity > comfortable_capacity {
+  if plan.capacity > comfortable_capacity or plan.capacity * plan.seasons.size > comfortable_size {
     io.print_error("release-odds: this many levels may take a lot of time and memory; {advice}")
   }
 }

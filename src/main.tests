@@ -337,9 +337,7 @@ test "a large capacity brings a warning, and a huge one is refused" with scenari
 
     large = run_command("-", input: always_full(2001))
     expect large.exit_code == 0 and large.stdout.ends_with("Recommended: t\n")
-    expect large.stderr
-      == "release-odds: this many levels may take a lot of time and memory; "
-        + "try a larger unit of water\n"
+    expect large.stderr == size_warning
 
     for capacity in [1 << 30, 1_000_000_000_000_000_000] {
       expect run_command("-", input: always_full(capacity))
