@@ -1,5 +1,7 @@
 // These tests run the real main on a simulated machine.
+import big { Nat }
 import server/scenarios { CommandResult, run_command, start_command }
+import ./fraction { Fraction, nat }
 import ./model
 import ./samples { SmallInUse, SmallPlan }
 
@@ -1178,5 +1180,38 @@ test "the warning begins just above either size, and is printed once" with scena
   with_tool(() => {
     result = run_command("-", input: flooded(capacity, season_count))
     expect result.exit_code == 0 and result.stderr == if is_large { size_warning } else { "" }
+  })
+}
+
+// The product of the distinct smallest prime factors of the 1,000 numbers from 2^50 - 27 upward,
+// which are the first moduli that the solver tries.
+const awkward_hex = """
+  7e2977faab5b9a4696f3a264e54f9b6ba3e75217a0147aef60aae4619b34bc23380252c5edf1643c81b87b22e5
+  7b38c03f0abc73332dead560592a2eb0529343cc738511b6722f965016045e0e274ce45105293615f89438211b
+  b59b6a2facf5cf72abd12a60756a676f3b4fb4b9b37f4f33ac31be7f5704793fd69b785a3497e68f935259ac58
+  93444713d564eace06bddb8efb6f372f7e9ad551b84989a1a93414b4149e4ca45d700992423804cf844258c023
+  107b6066db7c803da97cf0d49c8eaa66194ef94352224c9ec51a26a5ddb2ca90b02dcfd1c81b479c4441fae2f0
+  35ffacafa99a37719a54982ac07d0870211fb881d5cede4f01325368f6c40c3052ac3303b3e215cba5d7c13788
+  7702ef28805bab3550c85114a8fd4d6779923974260f9320309ad95207ec720a8a9ba1a7e6a55c323c66d48b08
+  87195134638c31dd12443d47e33d14cab15b91295823b5b5e98a8d21c9df9557cb6b3a603e0d2
+  """
+
+// Each season keeps the level in one year of two. In the other, it fills the reservoir if its bit
+// is set, and otherwise empties it.
+test "a plan whose odds share a factor with a thousand moduli gets its report" with scenarios {
+  awkward = Nat.parse_radix(awkward_hex.replace("\n", ""), 16, 707) else panic("it's hexadecimal")
+  seasons = List.filled_by(2828, index => {
+    "season {index}; inflows 1 {if awkward.has_bit(index) { 2 } else { 0 }}; irrigation 0;"
+  })
+
+  plan = "capacity 1; shortage limit 100%; {seasons.join("")} table t; levels 0-1 release 1"
+  whole = nat(1).shl(2828).checked_sub(nat(1)) else panic("it's positive")
+  starts_full = Fraction { numerator: awkward, denominator: whole }
+  with_tool(() => {
+    printed = report_on(plan, "--exact --levels")
+    expect printed.ends_with("\nRecommended: t\n")
+
+    levels = printed.cut_text("at each level:\n").1 else ""
+    expect levels.lines()[2].words().list()[..2] == ["1", starts_full.exact_text()]
   })
 }
