@@ -61,3 +61,29 @@ test "a large dense system agrees with plain elimination" {
 
   expect_same_values(solve(equations), solve_plainly(equations) else panic("a minor is 0"))
 }
+
+type RunLength = Int where 0 <= it <= 3000
+
+// A number that has a factor in common with each of these moduli, and few other factors.
+fn spoiler(lowest: Int, count: Int) -> Integer {
+  var product = Integer.from_int(1)
+  for modulus in lowest..lowest + count {
+    if product.magnitude.gcd(Integer.from_int(modulus).magnitude).to_u64() == 1 {
+      product = product.mul_int(modulus)
+    }
+  }
+
+  product
+}
+
+// Small moduli keep the numbers short. Each equation spoils its own part of the run.
+test "equations are solved however many moduli in a row fail" (runs: [RunLength; 2], right: Int) {
+  [first, second] = [spoiler(2, runs[0]), spoiler(2 + runs[0], runs[1])]
+  equations: List<List<Integer>> = [
+    [first] + integers([0, right]),
+    integers([1]) + [second] + integers([1]),
+  ]
+
+  expected = solve_plainly(equations) else panic("neither minor is 0")
+  expect_same_values(solve(equations, 2), expected)
+}
