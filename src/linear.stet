@@ -16,31 +16,37 @@ const first_modulus = (1 << 50) - 27  // a prime
 // minor may be 0.
 pub fn solve(equations: [List<Integer>], lowest_modulus: Int = first_modulus) -> Solution {
   // Any modulus will do if it has no factor in common with a minor, as nearly any large prime
-  // hasn't.
-  for modulus in lowest_modulus..lowest_modulus + 1000 {
-    planes = digit_planes(equations, modulus)
-    factors = modular.factor(planes[0], modulus) else continue
+  // hasn't. Long minors can spoil any given number of moduli, but they have only so many prime
+  // factors, so the search ends.
+  var modulus = lowest_modulus
+  loop {
+    if solve_modulo(equations, modulus) is some(solution) { return solution }
+    modulus += 1
+  }
+}
 
-    // Two fractions whose terms are within the bound can't match modulo more than 2 * bound^2.
-    bound = minor_bound(equations)
-    needed = bound.mul(bound).mul_int(2)
-    var power = Integer.from_int(1), digit_count = 0
-    while power.compare(needed) <= 0 {
-      power = power.mul_int(modulus)
-      digit_count += 1
-    }
+// Returns none if a leading principal minor has a factor in common with the modulus.
+fn solve_modulo(equations: [List<Integer>], modulus: Int) -> Solution? {
+  planes = digit_planes(equations, modulus)
+  factors = try modular.factor(planes[0], modulus)
 
-    digits = lift(planes, factors, modulus, digit_count)
-    residues = parallel.filled_by(equations.size, unknown => {
-      var residue = Integer.from_int(0)
-      for place in reverse digits { residue = residue.mul_int(modulus).add_int(place[unknown]) }
-      residue
-    })
-
-    return recover_fractions(residues, power, bound)
+  // Two fractions whose terms are within the bound can't match modulo more than 2 * bound^2.
+  bound = minor_bound(equations)
+  needed = bound.mul(bound).mul_int(2)
+  var power = Integer.from_int(1), digit_count = 0
+  while power.compare(needed) <= 0 {
+    power = power.mul_int(modulus)
+    digit_count += 1
   }
 
-  panic("no leading principal minor is 0")
+  digits = lift(planes, factors, modulus, digit_count)
+  residues = parallel.filled_by(equations.size, unknown => {
+    var residue = Integer.from_int(0)
+    for place in reverse digits { residue = residue.mul_int(modulus).add_int(place[unknown]) }
+    residue
+  })
+
+  recover_fractions(residues, power, bound)
 }
 
 // Splits the equations into their digits in base `modulus`, with a matrix for each place, lowest
