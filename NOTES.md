@@ -1,11 +1,7 @@
 # Notes
 
 ## Open questions about the spec
-- What should the report say when the table in use breaks the shortage limit? The ticket on
-  `in use` stays with that table whenever the gain is within the margin, but rules 4 and 10, and
-  SPEC.md, never recommend such a table. Those rules are kept. So whatever the gain, the report ends
-  with "Recommended: FIRST (in place of IN USE)" or, if every table breaks the limit, recommends
-  none. The last line doesn't give the reason, which the ranking shows as "broken".
+None.
 
 ## Rules that must always hold
 1. No water appears or vanishes. What a season starts with and receives is what it gives to the
@@ -68,6 +64,8 @@
   patterns counts at its worst, whichever pattern the reservoir is in today.
 - Only income or, without prices, turbine water counts as a gain. Fewer shortages or less spill
   never make a change worth it, so long as the table in use keeps the limit.
+- If the table in use breaks the limit, the last line is still "Recommended: FIRST (in place of IN
+  USE)". It doesn't give the reason, which the ranking shows as "broken".
 - A change is always to the ranking's first table, even if another is also beyond the margin.
 - Neither `in use` nor `margin` ends the season or table that it stands in. A `margin` with no
   `in use` is reported at its own line.

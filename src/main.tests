@@ -569,6 +569,10 @@ test "a table that fails the village isn't recommended, whatever it earns" with 
     """
   with_tool(() => {
     expect report_on(plan).ends_with(opening_with_both + expected)
+
+    // Nor is it if it's in use, whatever the margin.
+    replaced = expected.replace(": Cautious\n", ": Cautious (in place of Balanced)\n")
+    expect report_on("in use Balanced; margin 100%; {plan}").ends_with(opening_with_both + replaced)
   })
 }
 
