@@ -6,6 +6,7 @@
 part proofs/slowness
 
 import big { Nat }
+import parallel
 import ./chain { Chain, Stage, values }
 import ./fraction { nat }
 import ./water { Units }
@@ -119,7 +120,7 @@ fn judge_by_count(chain: Chain, goals: [Int]) -> List<Bool> {
       invariant whole.value() == all_ways(chain, years + 1, season)
       invariant are_counts(chain, goals, years + 1, season, values(counts))
 
-      counts = List.filled_by(counts.size, level => count_before(stage, counts, level))
+      counts = parallel.filled_by(counts.size, level => count_before(stage, counts, level))
       whole = whole.mul(nat(stage.inflows.size))
     }
   }
