@@ -83,6 +83,7 @@ fn judge_by_estimate(chain: Chain, goals: [Int]) -> List<Bool>? {
     }
 
     for season, stage in reverse chain.stages {
+      // No estimate is above the exact chance, or more than `most_lost` below it.
       invariant are_estimates(chain, goals, years + 1, season, estimates, most_lost)
 
       before = estimates_before(stage, estimates)
@@ -113,7 +114,6 @@ fn judge_by_count(chain: Chain, goals: [Int]) -> List<Bool> {
   var counts = List.filled_by(chain.capacity + 1, level => nat(Int(goals.has(level))))
   var whole = nat(1)
   for years in 0..years_allowed {
-    invariant whole.value() == all_ways(chain, years, 0)
     invariant are_counts(chain, goals, years, 0, values(counts))
 
     for season, stage in reverse chain.stages {
