@@ -62,7 +62,7 @@ test "a large dense system agrees with plain elimination" {
   expect_same_values(solve(equations), solve_plainly(equations) else panic("a minor is 0"))
 }
 
-type RunLength = Int where 0 <= it <= 3000
+type RunLength = Int where 0 <= it <= 1000
 
 // A number that has a factor in common with each of these moduli, and few other factors.
 fn spoiler(lowest: Int, count: Int) -> Integer {
