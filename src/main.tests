@@ -3,7 +3,7 @@ import big { Nat }
 import server/scenarios { CommandResult, run_command, start_command }
 import ./fraction { Fraction, nat }
 import ./model
-import ./samples { SmallInUse, SmallPlan }
+import ./samples { SmallInUse, SmallPlan, with_line_ends }
 
 // odds.tests works this plan's first table out by hand.
 const two_seasons = """
@@ -28,7 +28,7 @@ fn with_tool(scene: fn()) {
 
 // The report on a plan in which a semicolon ends a line.
 fn report_on(plan: Str, options: Str = "") -> Text {
-  result = run_command("- {options}", input: plan.replace(";", "\n"))
+  result = run_command("- {options}", input: with_line_ends(plan))
   expect result.exit_code == 0 and result.stderr == ""
   result.stdout
 }
@@ -704,7 +704,7 @@ test "a missing or badly written price is refused, with its line" with scenarios
   plan = "capacity 2; shortage limit 10%; season Wet; inflows 2; irrigation 0; {rest}; "
     + "table Steady; levels 0-2 release 1"
   with_tool(() => {
-    expect run_command("-", input: plan.replace(";", "\n"))
+    expect run_command("-", input: with_line_ends(plan))
       == CommandResult { exit_code: 1, stderr: "release-odds: {message}\n" }
   })
 }
@@ -935,7 +935,7 @@ test "an unknown table in use, or a margin without one, is refused with its line
     ("margin 5%", "a margin requires an 'in use' line"),
   )
   with_tool(() => {
-    expect run_command("-", input: old_and_new_way(line).replace(";", "\n"))
+    expect run_command("-", input: with_line_ends(old_and_new_way(line)))
       == CommandResult { exit_code: 1, stderr: "release-odds: line 3: {message}\n" }
   })
 }
@@ -1147,7 +1147,7 @@ test "a Nepali name that reads like an earlier one, or a blank cell, is refused"
   plan = "capacity 0; shortage limit 10%; season पौष; inflows 2; irrigation 0; "
     + "table छोटो; levels 0 release 1; {lines}"
   with_tool(() => {
-    expect run_command("-", input: plan.replace(";", "\n"))
+    expect run_command("-", input: with_line_ends(plan))
       == CommandResult { exit_code: 1, stderr: "release-odds: line 8: {message}\n" }
   })
 }

@@ -1,4 +1,4 @@
-import ./samples { SmallPlan }
+import ./samples { SmallPlan, with_line_ends }
 
 const sample = """
   capacity 4  # in thousands of cubic meters
@@ -17,6 +17,26 @@ const sample = """
     level 0 release 0
     level 1 release 2
   """
+
+fn edited(from: Str, to: Str) -> Text { sample.replace(from, to) }
+
+// The sample, after these lines. A semicolon ends a line.
+fn with_first_lines(lines: Str) -> Text { with_line_ends("{lines};") + sample }
+
+// A plan whose two seasons also have these lines, each ended by a semicolon. The first season is on
+// line 3, and these lines of it begin at 6.
+fn with_season_lines(wet: Str, dry: Str) -> Text {
+  with_line_ends(
+    "capacity 0; shortage limit 1%; season Wet; inflows 2; irrigation 0; {wet}"
+      + "season Dry; inflows 1; irrigation 0; {dry} table t; level 0 release 1"
+  )
+}
+
+// "accepted", or the mistake's line and message. The line is 0 for the plan as a whole.
+fn complaint(text: Str) -> Text {
+  _ = parse(text) catch e { return "{e.line else 0}: {e.message}" }
+  "accepted"
+}
 
 test "a plan is read in full" {
   expect parse(sample) == Plan {
@@ -48,11 +68,11 @@ type Inflows = List<Units> where it.size > 0
 test "every inflow of a long record is kept" (inflows: Inflows) {
   record = List.filled(100, inflows).flat_map(copies => copy copies[..])
   line = record.map(inflow => "{inflow}").join(" ")
-  expect parse(sample.replace("0 1", line)).seasons[1].inflows == record
+  expect parse(edited("0 1", line)).seasons[1].inflows == record
 }
 
 test "a file from Windows reads the same" {
-  expect parse("\u{feff}" + sample.replace("\n", "\r\n")) == parse(sample)
+  expect parse("\u{feff}" + edited("\n", "\r\n")) == parse(sample)
 }
 
 test "no line is lost or run into another, however the one before it ends" {
@@ -76,47 +96,45 @@ test "no line is lost or run into another, however the one before it ends" {
     if is_read {
       expect parse(text) == parse(sample)
     } else {
-      expect complaint(sample, text).starts_with("{count}: this line has an unusual line break")
+      expect complaint(text).starts_with("{count}: this line has an unusual line break")
     }
   }
 }
 
 test "a name may have the joiners that Nepali is written with" {
-  expect parse(sample.replace("Careful", "गर्\u{200d}यो")).tables[0].name == "गर्\u{200d}यो"
-}
-
-// What's wrong with the sample after one edit.
-fn complaint(from: Str, to: Str) -> Text {
-  _ = parse(sample.replace(from, to)) catch e { return "{e.line else 0}: {e.message}" }
-  "accepted"
+  expect parse(edited("Careful", "गर्\u{200d}यो")).tables[0].name == "गर्\u{200d}यो"
 }
 
 test "a line that can't be read is refused" {
-  expect complaint("capacity 4", "capacity 4 units") == "1: expected 'capacity UNITS'"
-  expect complaint("inflows 0 1", "inflows") == "10: expected 'inflows UNITS ...'"
-  expect complaint("table", "tabel")
+  expect complaint(edited("capacity 4", "capacity 4 units")) == "1: expected 'capacity UNITS'"
+  expect complaint(edited("inflows 0 1", "inflows")) == "10: expected 'inflows UNITS ...'"
+  expect complaint(edited("table", "tabel"))
     == "12: expected capacity, shortage limit, in use, margin, season, inflows, irrigation, need, "
       + "price, surplus price, table or levels, not 'tabel'"
-  expect complaint("10%", "0.1") == "2: '0.1' isn't a chance from 0% to 100%, such as 2.5% or 1/20"
-  expect complaint("2-4", "4-2") == "13: the levels 4-2 run backward"
-  expect complaint("2-4", "2-") == "13: '2-' isn't a level or a range of levels, such as 4 or 0-3"
-  expect complaint("Careful", "a\u{1b}b") == "12: the name has a character that can't be printed"
+  expect complaint(edited("10%", "0.1"))
+    == "2: '0.1' isn't a chance from 0% to 100%, such as 2.5% or 1/20"
+  expect complaint(edited("2-4", "4-2")) == "13: the levels 4-2 run backward"
+  expect complaint(edited("2-4", "2-"))
+    == "13: '2-' isn't a level or a range of levels, such as 4 or 0-3"
+  expect complaint(edited("Careful", "a\u{1b}b"))
+    == "12: the name has a character that can't be printed"
 }
 
 test "an amount is a whole number that isn't negative" {
   word = each("-1", "1.5", "1,200", "x", "1000000000000000001", "99999999999999999999999")
-  expect complaint("3 5", word) == "5: '{word}' isn't a whole number from 0 to 1000000000000000000"
+  expect complaint(edited("3 5", word))
+    == "5: '{word}' isn't a whole number from 0 to 1000000000000000000"
 }
 
 test "a capacity that isn't a whole number is refused with the capacity's own range" {
   word = each("-1", "1.5", "1,200", "x")
-  expect complaint("capacity 4", "capacity {word}")
+  expect complaint(edited("capacity 4", "capacity {word}"))
     == "1: '{word}' isn't a whole number from 0 to 5000"
 }
 
 test "a thousands separator isn't taken for the space between two amounts" {
   word = each("1\u{a0}200", "1\u{202f}200")
-  expect complaint("3 5", word).starts_with("5: '{word}' isn't a whole number")
+  expect complaint(edited("3 5", word)).starts_with("5: '{word}' isn't a whole number")
 }
 
 // A word that doesn't belong, made of what spreadsheets and other formats use as marks.
@@ -190,32 +208,35 @@ test "a larger capacity is refused, however long it is and whatever follows it" 
 ) {
   rest = small.text().lines()[1..].join("\n")  // Its tables stop far short of the capacity.
   for digits in ["{capacity}", "{capacity}" + "0".repeat(zeros)] {
-    expect complaint(sample, "capacity {digits}\n{rest}")
+    expect complaint("capacity {digits}\n{rest}")
       == "1: the capacity can be at most 5000; try a larger unit of water"
   }
 }
 
 test "nothing may be missing" {
-  expect complaint("capacity 4", "") == "0: the plan has no 'capacity' line"
-  expect complaint("shortage", "#") == "0: the plan has no 'shortage limit' line"
-  expect complaint("inflows 0 1", "") == "8: this season has no 'inflows' line"
-  expect complaint("irrigation 1", "") == "8: this season has no 'irrigation' line"
-  expect complaint(sample, "capacity 1\nshortage limit 1%") == "0: the plan has no season"
-  expect complaint(sample, "capacity 1\nshortage limit 1%\nseason a") == "0: the plan has no table"
+  expect complaint(edited("capacity 4", "")) == "0: the plan has no 'capacity' line"
+  expect complaint(edited("shortage", "#")) == "0: the plan has no 'shortage limit' line"
+  expect complaint(edited("inflows 0 1", "")) == "8: this season has no 'inflows' line"
+  expect complaint(edited("irrigation 1", "")) == "8: this season has no 'irrigation' line"
+  expect complaint("capacity 1\nshortage limit 1%") == "0: the plan has no season"
+  expect complaint("capacity 1\nshortage limit 1%\nseason a") == "0: the plan has no table"
 }
 
 test "nothing may be given twice, or out of its place" {
-  expect complaint("inflows 5", "capacity 4") == "6: the capacity is given twice"
-  expect complaint("inflows 5", "shortage limit 5%") == "6: the shortage limit is given twice"
-  expect complaint("inflows 5", "irrigation 2") == "7: the irrigation is given twice"
-  expect complaint("हिउँद", "early  Monsoon") == "8: the name 'early Monsoon' is used twice"
-  expect complaint("level 1 release 2", "table Careful") == "15: the name 'Careful' is used twice"
-  expect complaint("level 0 release 0", "inflows 1") == "14: this belongs under a 'season' line"
-  expect complaint("table Careful", "") == "13: this belongs under a 'table' line"
+  expect complaint(edited("inflows 5", "capacity 4")) == "6: the capacity is given twice"
+  expect complaint(edited("inflows 5", "shortage limit 5%"))
+    == "6: the shortage limit is given twice"
+  expect complaint(edited("inflows 5", "irrigation 2")) == "7: the irrigation is given twice"
+  expect complaint(edited("हिउँद", "early  Monsoon")) == "8: the name 'early Monsoon' is used twice"
+  expect complaint(edited("level 1 release 2", "table Careful"))
+    == "15: the name 'Careful' is used twice"
+  expect complaint(edited("level 0 release 0", "inflows 1"))
+    == "14: this belongs under a 'season' line"
+  expect complaint(edited("table Careful", "")) == "13: this belongs under a 'table' line"
 }
 
 test "a line belongs to the heading just above it, and to no earlier one" {
-  expect complaint("level 1 release 2", "season Late\nlevel 1 release 2")
+  expect complaint(edited("level 1 release 2", "season Late\nlevel 1 release 2"))
     == "16: this belongs under a 'table' line"
 }
 
@@ -225,18 +246,17 @@ test "a row has one release, or one for each season" {
   seasons = List.filled_by(season_count, index => "season {index}\ninflows 1\nirrigation 0\n")
   text = "capacity 0\nshortage limit 0%\n{seasons.join("")}table t\nlevel 0 release"
     + " 1".repeat(release_count)
-  expect (complaint(sample, text) == "accepted")
-    == (release_count == 1 or release_count == season_count)
+  expect (complaint(text) == "accepted") == (release_count == 1 or release_count == season_count)
 }
 
 test "two tables whose names look the same are refused" {
   twin = each("Plan\u{a0}A", "Plan A\u{200b}")
-  expect complaint("table Careful", "table Plan A\nlevels 0-4 release 9\ntable {twin}")
+  expect complaint(edited("table Careful", "table Plan A\nlevels 0-4 release 9\ntable {twin}"))
     == "14: the name '{twin}' is used twice"
 }
 
 test "a name that can't be seen is refused" {
-  expect complaint("Careful", each("\u{a0}", "\u{200b}")) == "12: the name is blank"
+  expect complaint(edited("Careful", each("\u{a0}", "\u{200b}"))) == "12: the name is blank"
 }
 
 // A name is a word or two, and may be typed with capitals, odd spaces, invisible characters and
@@ -290,9 +310,9 @@ test "names are accepted exactly when a reader can tell them apart" (names: [Typ
   are_clear = Set.of(meant).size == 3 and meant.all(words => words.size > 0)
   tables = names.map(name => "table {name.text()}\nlevels 0-4 release 1\n").join("")
   seasons = names.map(name => "season {name.text()}\ninflows 1\nirrigation 0\n").join("")
-  start = sample.replace("release 3 1", "release 3")  // so that it suits any number of seasons
+  start = edited("release 3 1", "release 3")  // so that it suits any number of seasons
   for named in [tables, seasons] {
-    expect (complaint(sample, "{start}\n{named}") == "accepted") == are_clear
+    expect (complaint("{start}\n{named}") == "accepted") == are_clear
   }
 }
 
@@ -303,7 +323,7 @@ test "a name is the same in any two ways of typing it" (name: TypedName, style: 
   text = "{sample}\ntable {name.text()}\nlevels 0-4 release 1"
   plan = parse("in use {again}\n{text}")
   expect plan.in_use?.name == plan.tables[1].name
-  expect complaint(sample, "{text}\ntable {again}\nlevels 0-4 release 1").ends_with("used twice")
+  expect complaint("{text}\ntable {again}\nlevels 0-4 release 1").ends_with("used twice")
 }
 
 // Each is drawn with a bar, with one flag or two, or with a bar and then the flags.
@@ -323,28 +343,28 @@ test "vowel signs make the same name exactly when they have the same strokes in 
     for second in VowelSign.all {
       tables = "table {name}\nlevels 0-4 release 1\ntable क{first.text}{second.text}"
       are_alike = signs.map(sign => sign.strokes).join("") == first.strokes + second.strokes
-      expect (complaint("table Careful", tables) == "accepted") == not are_alike
+      expect (complaint(edited("table Careful", tables)) == "accepted") == not are_alike
     }
   }
 }
 
 test "other lookalikes are different names" {
   (one, other) = each(("आ", "अ\u{93e}"), ("ओ", "आ\u{947}"), ("A", "\u{410}"))
-  expect complaint("table Careful", "table {one}\nlevels 0-4 release 1\ntable {other}")
+  expect complaint(edited("table Careful", "table {one}\nlevels 0-4 release 1\ntable {other}"))
     == "accepted"
 }
 
 test "a table covers each level and season exactly once" {
-  expect complaint("level 1 release 2", "") == "12: this table has no row for level 1"
-  expect complaint("2-4", "2-3") == "12: this table has no row for level 4"
-  expect complaint("2-4", "2-5") == "13: level 5 is above the capacity of 4"
-  expect complaint("level 1", "levels 1-2") == "13: level 2 is in two rows"
-  expect complaint("release 3 1", "release 3 1 1")
+  expect complaint(edited("level 1 release 2", "")) == "12: this table has no row for level 1"
+  expect complaint(edited("2-4", "2-3")) == "12: this table has no row for level 4"
+  expect complaint(edited("2-4", "2-5")) == "13: level 5 is above the capacity of 4"
+  expect complaint(edited("level 1", "levels 1-2")) == "13: level 2 is in two rows"
+  expect complaint(edited("release 3 1", "release 3 1 1"))
     == "13: expected one release for each season (2) or one for all, not 3"
 }
 
 test "a row above the capacity is refused even after a gap" {
-  expect complaint("level 1 release 2", "level 1 release 2\nlevel 9 release 2")
+  expect complaint(edited("level 1 release 2", "level 1 release 2\nlevel 9 release 2"))
     == "16: level 9 is above the capacity of 4"
 }
 
@@ -364,30 +384,24 @@ test "a damaged plan is refused, or has a release for every level and season" (
   }
 }
 
-// What's wrong with a plan whose two seasons also have these lines, each ended by a semicolon. The
-// first season is on line 3, and these lines of it begin at 6.
-fn complaint_with(wet: Str, dry: Str) -> Text {
-  text = "capacity 0; shortage limit 1%; season Wet; inflows 2; irrigation 0; {wet}"
-    + "season Dry; inflows 1; irrigation 0; {dry} table t; level 0 release 1"
-  complaint(sample, text.replace(";", "\n"))
-}
-
 test "a need is one whole amount" {
-  expect complaint_with("need 0;", "need 1000000000000000000;") == "accepted"
-  expect complaint_with("need;", "need 1;") == "6: expected 'need UNITS', not 'need'"
-  expect complaint_with("need 3 kW;", "need 1;") == "6: expected 'need UNITS', not 'need 3 kW'"
+  expect complaint(with_season_lines("need 0;", "need 1000000000000000000;")) == "accepted"
+  expect complaint(with_season_lines("need;", "need 1;")) == "6: expected 'need UNITS', not 'need'"
+  expect complaint(with_season_lines("need 3 kW;", "need 1;"))
+    == "6: expected 'need UNITS', not 'need 3 kW'"
 
   word = each("-1", "1.5", "x", "1000000000000000001")
-  expect complaint_with("need {word};", "need 1;")
+  expect complaint(with_season_lines("need {word};", "need 1;"))
     == "6: '{word}' isn't a whole number from 0 to 1000000000000000000"
 }
 
 test "if one season has a need, each has just one" {
   missing = "this season has no 'need' line; if one has it, they all must"
-  expect complaint_with("need 0;", "") == "7: {missing}"
-  expect complaint_with("", "need 0;") == "3: {missing}"
-  expect complaint_with("need 1; need 1;", "need 1;") == "7: the need is given twice"
-  expect complaint("level 0 release 0", "need 1") == "14: this belongs under a 'season' line"
+  expect complaint(with_season_lines("need 0;", "")) == "7: {missing}"
+  expect complaint(with_season_lines("", "need 0;")) == "3: {missing}"
+  expect complaint(with_season_lines("need 1; need 1;", "need 1;")) == "7: the need is given twice"
+  expect complaint(edited("level 0 release 0", "need 1"))
+    == "14: this belongs under a 'season' line"
 }
 
 test "a season's need and prices may come in any order" {
@@ -408,7 +422,7 @@ test "a price is read exactly" (price: Price) {
 }
 
 test "a price is digits with at most two places, up to 1000000000" {
-  expect complaint_with("price 0;", "price 1000000000.00;") == "accepted"
+  expect complaint(with_season_lines("price 0;", "price 1000000000.00;")) == "accepted"
 
   word = each(
     "4.805",
@@ -432,8 +446,9 @@ test "a price is digits with at most two places, up to 1000000000" {
     "99999999999999999999999",
   )
   refusal = "'{word}' isn't a price from 0 to 1000000000, such as 10, 4.8 or 8.40"
-  expect complaint_with("price {word};", "price 1;") == "6: {refusal}"
-  expect complaint_with("need 1; price 1; surplus price {word};", "") == "8: {refusal}"
+  expect complaint(with_season_lines("price {word};", "price 1;")) == "6: {refusal}"
+  expect complaint(with_season_lines("need 1; price 1; surplus price {word};", ""))
+    == "8: {refusal}"
 }
 
 test "a price's line has no word too many or too few" {
@@ -445,35 +460,37 @@ test "a price's line has no word too many or too few" {
     ("surplus price", "surplus price AMOUNT"),
     ("surplus price 8 40", "surplus price AMOUNT"),
   )
-  expect complaint_with("{line};", "") == "6: expected '{form}', not '{line}'"
+  expect complaint(with_season_lines("{line};", "")) == "6: expected '{form}', not '{line}'"
 }
 
 test "a misspelled need or price is named" {
   word = each("needs", "Need", "prize", "surplus-price")
-  found = complaint_with("{word} 3;", "")
+  found = complaint(with_season_lines("{word} 3;", ""))
   expect found.starts_with("6: expected ") and found.ends_with(", not '{word}'")
 }
 
 test "if one season has a price, each has just one" {
   missing = "this season has no 'price' line; if one has it, they all must"
-  expect complaint_with("price 0;", "") == "7: {missing}"
-  expect complaint_with("", "price 0;") == "3: {missing}"
-  expect complaint_with("price 1; price 1;", "price 1;") == "7: the price is given twice"
-  expect complaint("level 0 release 0", "price 1") == "14: this belongs under a 'season' line"
+  expect complaint(with_season_lines("price 0;", "")) == "7: {missing}"
+  expect complaint(with_season_lines("", "price 0;")) == "3: {missing}"
+  expect complaint(with_season_lines("price 1; price 1;", "price 1;"))
+    == "7: the price is given twice"
+  expect complaint(edited("level 0 release 0", "price 1"))
+    == "14: this belongs under a 'season' line"
 }
 
 test "a season may have one surplus price, beside both a need and a price" {
   both = "need 1; price 1;"
-  expect complaint_with("{both} surplus price 2;", both) == "accepted"
-  expect complaint_with("{both} surplus price 2; surplus price 2;", both)
+  expect complaint(with_season_lines("{both} surplus price 2;", both)) == "accepted"
+  expect complaint(with_season_lines("{both} surplus price 2; surplus price 2;", both))
     == "9: the surplus price is given twice"
-  expect complaint_with("price 1; surplus price 2;", "price 1;")
+  expect complaint(with_season_lines("price 1; surplus price 2;", "price 1;"))
     == "7: a surplus price requires a 'need' line in its season"
-  expect complaint_with("need 1; surplus price 2;", "need 1;")
+  expect complaint(with_season_lines("need 1; surplus price 2;", "need 1;"))
     == "7: a surplus price requires a 'price' line in its season"
-  expect complaint_with("surplus price 2;", "")
+  expect complaint(with_season_lines("surplus price 2;", ""))
     == "6: a surplus price requires a 'need' line and a 'price' line in its season"
-  expect complaint("level 0 release 0", "surplus price 1")
+  expect complaint(edited("level 0 release 0", "surplus price 1"))
     == "14: this belongs under a 'season' line"
 }
 
@@ -503,9 +520,9 @@ test "the table in use is found by any spelling of its name, and by no other nam
     plan = parse(text)
     expect plan.in_use == InUse { name: plan.tables[1].name, margin: Fraction(0, 1) }
   } else if written.text().words().count() == 0 {
-    expect complaint(sample, text) == "1: expected 'in use NAME', not 'in use'"
+    expect complaint(text) == "1: expected 'in use NAME', not 'in use'"
   } else {
-    expect complaint(sample, text).starts_with("1: the plan has no table named '")
+    expect complaint(text).starts_with("1: the plan has no table named '")
   }
 }
 
@@ -513,29 +530,29 @@ test "the name in use may have an invisible mark that a table's own name may not
   expect parse("in use \u{200e}careful\n{sample}").in_use?.name == "Careful"
 }
 
-// What's wrong with the sample when it begins with these lines. A semicolon ends a line.
-fn complaint_after(lines: Str) -> Text { complaint(sample, "{lines.replace(";", "\n")}\n{sample}") }
-
 test "the table in use is given once, by the whole name of a table" {
-  expect complaint_after("in use Careful; in use Careful") == "2: the table in use is given twice"
+  expect complaint(with_first_lines("in use Careful; in use Careful"))
+    == "2: the table in use is given twice"
 
   name = each("Care", "Careful one", "Early monsoon", "1", "\u{200b}")
-  expect complaint_after("margin 1%; in use {name}") == "2: the plan has no table named '{name}'"
+  expect complaint(with_first_lines("margin 1%; in use {name}"))
+    == "2: the plan has no table named '{name}'"
 }
 
 test "a margin is given once, and only with a table in use" {
-  expect complaint_after("in use Careful; margin 1%; margin 1%") == "3: the margin is given twice"
-  expect complaint_after("; margin 0%") == "2: a margin requires an 'in use' line"
+  expect complaint(with_first_lines("in use Careful; margin 1%; margin 1%"))
+    == "3: the margin is given twice"
+  expect complaint(with_first_lines("; margin 0%")) == "2: a margin requires an 'in use' line"
 }
 
 test "a margin is written like the shortage limit" {
   for word in ["0%", "2.5%", "100%", "1/20", "0/1"] {
-    plan = parse("in use Careful\nmargin {word}\n" + sample.replace("10%", word))
+    plan = parse("in use Careful\nmargin {word}\n" + edited("10%", word))
     expect plan.in_use?.margin == plan.shortage_limit
   }
 
   word = each("3", "0.03", "-1%", "100.01%", "3/2", "1/0", "%", "three")
-  expect complaint_after("in use Careful; margin {word}")
+  expect complaint(with_first_lines("in use Careful; margin {word}"))
     == "2: '{word}' isn't a margin from 0% to 100%, such as 2.5% or 1/20"
 }
 
@@ -549,7 +566,7 @@ test "an 'in use' or 'margin' line has no word too many or too few" {
     ("margin 3 %", "margin SHARE"),
     ("margin of 3%", "margin SHARE"),
   )
-  expect complaint_after(line) == "1: expected '{form}', not '{line}'"
+  expect complaint(with_first_lines(line)) == "1: expected '{form}', not '{line}'"
 }
 
 test "no visible word on an 'in use' or 'margin' line is dropped" (stray: Stray) {
@@ -559,8 +576,7 @@ test "no visible word on an 'in use' or 'margin' line is dropped" (stray: Stray)
   for index, own in lines {
     for at in 0..=own.size {
       damaged = (own[..at] + [stray.text()] + own[at..]).join(" ")
-      expect complaint(sample, "{damaged}\n{lines[1 - index].join(" ")}\n{sample}")
-        .starts_with("1: ")
+      expect complaint("{damaged}\n{lines[1 - index].join(" ")}\n{sample}").starts_with("1: ")
     }
   }
 }

@@ -147,9 +147,12 @@ fn spaced(amounts: [Units]) -> Text { amounts.map(amount => "{amount}").join(" "
 
 pub fn first_chain(plan: Plan) -> Chain { Chain(plan, plan.tables[0]) }
 
+// To keep their plans short, the tests may end a line with a semicolon.
+pub fn with_line_ends(text: Str) -> Text { text.replace(";", "\n") }
+
 // Reads a plan in which a semicolon ends a line, and gives it a shortage limit of 25%.
 pub fn plan_of(text: Str) -> Plan {
-  plan_file.parse("shortage limit 25%\n" + text.replace(";", "\n"))
+  plan_file.parse(with_line_ends("shortage limit 25%; {text}"))
 }
 
 pub fn chain_of(text: Str) -> Chain { first_chain(plan_of(text)) }
