@@ -228,7 +228,7 @@ test "the printed ranking, warnings and advice match a model" (small: SmallPlan)
 
     for index, row in rows {
       figures = row.figures.map(((above, below)) => F64(above) / F64(below))
-      expect model.is_close(figures, model.worst_figures(small, row.table))
+      expect model.are_close(figures, model.worst_figures(small, row.table))
       expect row.is_kept == (difference(row.figures[0], (small.limit_sixths, 6)) <= 0)
       expect row.has_warning == model.depends_on_start(small, row.table)
       expect row.has_warning

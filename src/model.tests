@@ -17,9 +17,34 @@ fn Model.new(small: SmallPlan, table: Int) -> Model {
   Model { plan, releases }
 }
 
-// `readings` are shortage, fields short, empty, spill, turbine units, spilled units, village short
-// and income.
-data Outcome { end_level: Int, readings: List<F64> }
+// What happens in one season, or its mean. An event reads 1 or 0, so its mean is its chance.
+data Readings {
+  shortage: F64 = 0.0,
+  fields_short: F64 = 0.0,
+  village_short: F64 = 0.0,
+  empty: F64 = 0.0,
+  spill: F64 = 0.0,
+  turbine_units: F64 = 0.0,
+  spilled_units: F64 = 0.0,
+  income: F64 = 0.0,
+}
+
+fn Readings.add(edit self, other: Readings, chance: F64) {
+  @shortage += chance * other.shortage
+  @fields_short += chance * other.fields_short
+  @village_short += chance * other.village_short
+  @empty += chance * other.empty
+  @spill += chance * other.spill
+  @turbine_units += chance * other.turbine_units
+  @spilled_units += chance * other.spilled_units
+  @income += chance * other.income
+}
+
+fn event(happens: Bool) -> F64 {
+  if happens { 1.0 } else { 0.0 }
+}
+
+data Outcome { end_level: Int, readings: Readings }
 
 fn Model.live_season(self, season: Int, level: Int, inflow: Int) -> Outcome {
   irrigation = @plan.seasons[season].irrigation
@@ -39,10 +64,18 @@ fn Model.live_season(self, season: Int, level: Int, inflow: Int) -> Outcome {
     }
   }
 
-  is_short = fields + turbine < irrigation + release or turbine < need
-  events = [is_short, fields < irrigation, stored == 0, spilled > 0].map(event => Int(event))
-  counts = events + [turbine, spilled, Int(turbine < need)]
-  Outcome { end_level: stored, readings: counts.map(count => F64(count)) + [income] }
+  readings = Readings {
+    shortage: event(fields + turbine < irrigation + release or turbine < need),
+    fields_short: event(fields < irrigation),
+    village_short: event(turbine < need),
+    empty: event(stored == 0),
+    spill: event(spilled > 0),
+    turbine_units: F64(turbine),
+    spilled_units: F64(spilled),
+    income,
+  }
+
+  Outcome { end_level: stored, readings }
 }
 
 // What the next unit earns, when the turbine has already had `so_far`.
@@ -53,15 +86,15 @@ fn Model.price(self, season: Int, so_far: Int) -> F64 {
 }
 
 // Moves the levels' chances on by a season, and returns its mean readings.
-fn Model.pass_season(self, season: Int, edit chances: List<F64>) -> List<F64> {
+fn Model.pass_season(self, season: Int, edit chances: List<F64>) -> Readings {
   inflows = @plan.seasons[season].inflows
-  var next = List.filled(chances.size, 0.0), means = List.filled(8, 0.0)
+  var next = List.filled(chances.size, 0.0), means = Readings {}
   for level, chance in chances {
     share = chance / F64(inflows.size)
     for inflow in inflows {
       outcome = @live_season(season, level, inflow)
       next[outcome.end_level] += share
-      for index, reading in outcome.readings { means[index] += share * reading }
+      means.add(outcome.readings, share)
     }
   }
 
@@ -101,10 +134,10 @@ pub fn worst_figures(small: SmallPlan, table: Int) -> List<F64> {
     var chances = copy row, turbine = 0.0, spill = 0.0, income = 0.0
     for season in 0..model.plan.seasons.size {
       means = model.pass_season(season, edit chances)
-      worst_shortage = max(worst_shortage, means[0])
-      turbine += means[4]
-      spill += means[5]
-      income += means[7]
+      worst_shortage = max(worst_shortage, means.shortage)
+      turbine += means.turbine_units
+      spill += means.spilled_units
+      income += means.income
     }
 
     least_income = min(least_income, income)
@@ -121,7 +154,7 @@ pub fn worst_figures(small: SmallPlan, table: Int) -> List<F64> {
 
 pub fn depends_on_start(small: SmallPlan, table: Int) -> Bool {
   future = Model(small, table).far_future()
-  future.any(row => not is_close(row, future[0]))
+  future.any(row => not are_close(row, future[0]))
 }
 
 // The level that a year ends at, for each way that its inflows can fall.
@@ -172,15 +205,15 @@ pub fn slow_starts(deep: DeepPlan) -> List<Int> {
   })
 }
 
-pub fn is_close(a: [F64], b: [F64]) -> Bool {
-  a.size == b.size and every index in 0..a.size { (a[index] - b[index]).abs() < 1e-11 }
+fn is_close(a: F64, b: F64) -> Bool { (a - b).abs() < 1e-11 }
+
+pub fn are_close(a: [F64], b: [F64]) -> Bool {
+  a.size == b.size and every index in 0..a.size { is_close(a[index], b[index]) }
 }
 
-fn floats(values: [Fraction]) -> List<F64> {
-  values.map(value => {
-    value.numerator.to_integer().divide_to_float(value.denominator.to_integer())
-      else panic("these values are small")
-  })
+fn float(value: Fraction) -> F64 {
+  value.numerator.to_integer().divide_to_float(value.denominator.to_integer())
+    else panic("these values are small")
 }
 
 test "the odds match a model, from every starting level" (small: SmallPlan) {
@@ -193,7 +226,7 @@ test "the odds match a model, from every starting level" (small: SmallPlan) {
 fn expect_same_odds(table: odds.TableOdds, model: Model) {
   outlooks = table.outlooks
   future = model.far_future()
-  expect (outlooks.size > 1) == future.any(row => not is_close(row, future[0]))
+  expect (outlooks.size > 1) == future.any(row => not are_close(row, future[0]))
 
   for start, row in future {
     // A start that isn't certain to reach one pattern is listed under several.
@@ -205,18 +238,19 @@ fn expect_same_odds(table: odds.TableOdds, model: Model) {
     level_chances = table.level_chances(outlook)
     var chances = copy row
     for index, season in outlook.seasons {
-      expect is_close(floats(level_chances[index]), chances)
-      found = [
-        season.shortage,
-        season.fields_short,
-        season.empty,
-        season.spill,
-        season.mean_turbine,
-        season.mean_spill,
-        season.village_short else Fraction(0, 1),
-        season.mean_income else Fraction(0, 1),
-      ]
-      expect is_close(floats(found), model.pass_season(index, edit chances))
+      expect are_close(level_chances[index].map(chance => float(chance)), chances)
+      expect_same_means(season, model.pass_season(index, edit chances))
     }
   }
+}
+
+fn expect_same_means(season: odds.SeasonOdds, means: Readings) {
+  expect is_close(float(season.shortage), means.shortage)
+  expect is_close(float(season.fields_short), means.fields_short)
+  expect is_close(float(season.village_short else Fraction(0, 1)), means.village_short)
+  expect is_close(float(season.empty), means.empty)
+  expect is_close(float(season.spill), means.spill)
+  expect is_close(float(season.mean_turbine), means.turbine_units)
+  expect is_close(float(season.mean_spill), means.spilled_units)
+  expect is_close(float(season.mean_income else Fraction(0, 1)), means.income)
 }
