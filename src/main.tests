@@ -22,15 +22,55 @@ const two_seasons = """
     levels 0-2 release 2
   """
 
+// The seasons of examples/village.plan, each with more lines of its own.
+fn village_seasons(monsoon: Str, autumn: Str, winter: Str, spring: Str) -> Text {
+  """
+    season Monsoon; inflows 24 31 18 27 35 22 14 29 26 20; irrigation 2; {monsoon}
+    season Autumn; inflows 9 12 7 10 13 8 5 11 9 8; irrigation 2; {autumn}
+    season Winter; inflows 3 4 2 3 5 3 1 4 3 2; irrigation 3; {winter}
+    season Spring; inflows 2 4 1 3 5 2 1 3 4 2; irrigation 5; {spring}
+    """
+}
+
+// The seasons of examples/prices.plan.
+const village_seasons_with_needs = village_seasons(
+  monsoon: "need 3; price 10; surplus price 4.80",
+  autumn: "need 3; price 10",
+  winter: "need 3; price 10; surplus price 8.40",
+  spring: "need 3; price 10; surplus price 8.40",
+)
+
+// The paragraph that explains a report's columns, and the lines that needs and prices add to it.
+const legend = """
+  Shortage, Fields short, Empty and Spill are long-run chances. A shortage is when
+  the turbine or the fields get less than they ask for. Turbine and Spilled are
+  average units of water.
+  """
+
+const needs_legend =
+  "Village short is the chance that the village's need isn't met, a shortage too."
+
+const prices_legend = "Income is what the turbine earns on average."
+const full_legend = "{legend}\n{needs_legend}\n{prices_legend}\n\n"
+
 fn with_tool(scene: fn()) {
   scenarios.run(main, autostart: false, files: [("plan", two_seasons)], scene)
 }
 
-// The report on a plan in which a semicolon ends a line.
+// Runs the command on a plan in which a semicolon ends a line.
+fn run_on(plan: Str, options: Str = "") -> CommandResult {
+  run_command("- {options}", input: with_line_ends(plan))
+}
+
 fn report_on(plan: Str, options: Str = "") -> Text {
-  result = run_command("- {options}", input: with_line_ends(plan))
+  result = run_on(plan, options)
   expect result.exit_code == 0 and result.stderr == ""
   result.stdout
+}
+
+// How the command ends if a plan has a mistake. It prints no report.
+fn refusal(message: Str) -> CommandResult {
+  CommandResult { exit_code: 1, stderr: "release-odds: {message}\n" }
 }
 
 test "a whole report" with scenarios {
@@ -39,9 +79,7 @@ test "a whole report" with scenarios {
     Years of inflows: 3 in wet, 2 in dry
     Shortage limit: 16.67% in each season
 
-    Shortage, Fields short, Empty and Spill are long-run chances. A shortage is when
-    the turbine or the fields get less than they ask for. Turbine and Spilled are
-    average units of water.
+    {legend}
 
     Table steady
       From any level, years come to start at levels 0-1.
@@ -244,11 +282,8 @@ test "inflows after a comment that ends in a bare carriage return aren't lost" w
   plan = "capacity 0\nshortage limit 10%\nseason a\ninflows 2 2  # wet years\rinflows 0 0\n"
     + "irrigation 0\ntable t\nlevel 0 release 2\n"
   with_tool(() => {
-    expect run_command("-", input: plan) == CommandResult {
-      exit_code: 1,
-      stderr: "release-odds: line 4: this line has an unusual line break in it; "
-        + "save the plan with LF or CR LF line endings\n",
-    }
+    advice = "save the plan with LF or CR LF line endings"
+    expect run_on(plan) == refusal("line 4: this line has an unusual line break in it; {advice}")
   })
 }
 
@@ -274,11 +309,9 @@ test "a # in a spreadsheet's row or in a name is refused" with scenarios {
     ("capacity 2", "capacity 2 #units", 1, "#units"),
   )
   with_tool(() => {
-    expect run_command("-", input: two_dry_years.replace(from, to)) == CommandResult {
-      exit_code: 1,
-      stderr: "release-odds: line {line}: '{word}' has a '#' outside a comment; "
-        + "to make the rest of a line a comment, put a space on each side of the '#'\n",
-    }
+    advice = "to make the rest of a line a comment, put a space on each side of the '#'"
+    expect run_on(two_dry_years.replace(from, to))
+      == refusal("line {line}: '{word}' has a '#' outside a comment; {advice}")
   })
 }
 
@@ -315,13 +348,10 @@ test "comments leave the report as it is" with scenarios {
 
 test "each failure has its message and exit code, and prints no report" with scenarios {
   with_tool(() => {
-    expect run_command("-", input: "\nseason")
-      == CommandResult { exit_code: 1, stderr: "release-odds: line 2: expected 'season NAME'\n" }
-    expect run_command("-", input: "")
-      == CommandResult { exit_code: 1, stderr: "release-odds: the plan has no 'capacity' line\n" }
+    expect run_on("\nseason") == refusal("line 2: expected 'season NAME'")
+    expect run_on("") == refusal("the plan has no 'capacity' line")
     scenarios.write_file("binary", [0xff, 0xfe])
-    expect run_command("binary")
-      == CommandResult { exit_code: 1, stderr: "release-odds: the plan isn't UTF-8 text\n" }
+    expect run_command("binary") == refusal("the plan isn't UTF-8 text")
     expect run_command("x")
       == CommandResult { exit_code: 2, stderr: "release-odds: \"x\": no such file or folder\n" }
     expect run_command("").exit_code == 2
@@ -337,13 +367,12 @@ test "a large capacity brings a warning, and a huge one is refused" with scenari
   with_tool(() => {
     expect report_on(always_full(2000)).ends_with("Recommended: t\n")
 
-    large = run_command("-", input: always_full(2001))
+    large = run_on(always_full(2001))
     expect large.exit_code == 0 and large.stdout.ends_with("Recommended: t\n")
     expect large.stderr == size_warning
 
     for capacity in [1 << 30, 1_000_000_000_000_000_000] {
-      expect run_command("-", input: always_full(capacity))
-        == CommandResult { exit_code: 1, stderr: capacity_refusal }
+      expect run_on(always_full(capacity)) == refusal(capacity_refusal)
     }
   })
 }
@@ -369,14 +398,13 @@ test "a capacity of 5000 gets its report, and other amounts may be larger" with 
 
     """
   with_tool(() => {
-    result = run_command("-", input: always_emptied(5000))
+    result = run_on(always_emptied(5000))
     expect result.exit_code == 0 and result.stderr.ends_with("try a larger unit of water\n")
     expect result.stdout.starts_with("Capacity: 5,000 units\n") and result.stdout.ends_with(ending)
   })
 }
 
-const capacity_refusal =
-  "release-odds: line 1: the capacity can be at most 5000; " + "try a larger unit of water\n"
+const capacity_refusal = "line 1: the capacity can be at most 5000; try a larger unit of water"
 
 test "a capacity above 5000 is refused, as in a plan in cubic meters" with scenarios {
   cubic_meters = """
@@ -402,8 +430,7 @@ test "a capacity above 5000 is refused, as in a plan in cubic meters" with scena
   with_tool(() => {
     // The easy plan comes first, so that this test can fail without using up the memory.
     for plan in [always_emptied(5001), cubic_meters] {
-      expect run_command("-", input: plan)
-        == CommandResult { exit_code: 1, stderr: capacity_refusal }
+      expect run_on(plan) == refusal(capacity_refusal)
     }
   })
 }
@@ -433,10 +460,8 @@ test "with needs, the report shows how often the village is short" with scenario
     Years of inflows: 3 in each season
     Shortage limit: 11/18 in each season
 
-    Shortage, Fields short, Empty and Spill are long-run chances. A shortage is when
-    the turbine or the fields get less than they ask for. Turbine and Spilled are
-    average units of water.
-    Village short is the chance that the village's need isn't met, a shortage too.
+    {legend}
+    {needs_legend}
 
     Table Wait
       From any level, years come to start at levels 0-2.
@@ -459,22 +484,11 @@ test "with needs, the report shows how often the village is short" with scenario
   with_tool(() => { expect report_on(plan, "--exact --levels") == expected })
 }
 
-const opening_with_both = """
-  average units of water.
-  Village short is the chance that the village's need isn't met, a shortage too.
-  Income is what the turbine earns on average.
-
-
-  """
-
 test "with prices, the table that earns the most beats one with more turbine water" with scenarios {
   plan = """
     capacity 20
     shortage limit 1/10
-    season Monsoon; inflows 24 31 18 27 35 22 14 29 26 20; irrigation 2; price 4.80
-    season Autumn; inflows 9 12 7 10 13 8 5 11 9 8; irrigation 2; price 4.8
-    season Winter; inflows 3 4 2 3 5 3 1 4 3 2; irrigation 3; price 8.40
-    season Spring; inflows 2 4 1 3 5 2 1 3 4 2; irrigation 5; price 8.4
+    {village_seasons("price 4.80", "price 4.8", "price 8.40", "price 8.4")}
     table Wet only; levels 0-3 release 12 3 0 0; levels 4-9 release 16 3 0 0
       levels 10-14 release 22 8 0 0; levels 15-20 release 27 14 0 0
     table Balanced; levels 0-4 release 10 3 0 0; levels 5-9 release 12 5 2 2
@@ -485,10 +499,8 @@ test "with prices, the table that earns the most beats one with more turbine wat
     Years of inflows: 10 in each season
     Shortage limit: 10.00% in each season
 
-    Shortage, Fields short, Empty and Spill are long-run chances. A shortage is when
-    the turbine or the fields get less than they ask for. Turbine and Spilled are
-    average units of water.
-    Income is what the turbine earns on average.
+    {legend}
+    {prices_legend}
 
     Table Balanced
       From any level, years come to start at levels 0-10.
@@ -521,13 +533,7 @@ test "a table that fails the village isn't recommended, whatever it earns" with 
   plan = """
     capacity 20
     shortage limit 1/10
-    season Monsoon; inflows 24 31 18 27 35 22 14 29 26 20; irrigation 2; need 3; price 10
-      surplus price 4.80
-    season Autumn; inflows 9 12 7 10 13 8 5 11 9 8; irrigation 2; need 3; price 10
-    season Winter; inflows 3 4 2 3 5 3 1 4 3 2; irrigation 3; need 3; price 10
-      surplus price 8.40
-    season Spring; inflows 2 4 1 3 5 2 1 3 4 2; irrigation 5; need 3; price 10
-      surplus price 8.40
+    {village_seasons_with_needs}
     table Cautious; levels 0-9 release 8 3 1 0; levels 10-20 release 10 6 4 3
     table Balanced; levels 0-4 release 10 3 0 0; levels 5-9 release 12 5 2 2
       levels 10-20 release 12 7 6 6
@@ -568,11 +574,11 @@ test "a table that fails the village isn't recommended, whatever it earns" with 
 
     """
   with_tool(() => {
-    expect report_on(plan).ends_with(opening_with_both + expected)
+    expect report_on(plan).ends_with(full_legend + expected)
 
     // Nor is it if it's in use, whatever the margin.
     replaced = expected.replace(": Cautious\n", ": Cautious (in place of Balanced)\n")
-    expect report_on("in use Balanced; margin 100%; {plan}").ends_with(opening_with_both + replaced)
+    expect report_on("in use Balanced; margin 100%; {plan}").ends_with(full_legend + replaced)
   })
 }
 
@@ -615,9 +621,7 @@ test "a table with several patterns gets the least income of any" with scenarios
     Recommended: Late
 
     """
-  with_tool(() => {
-    expect report_on(plan).ends_with(opening_with_both + expected)
-  })
+  with_tool(() => { expect report_on(plan).ends_with(full_legend + expected) })
 }
 
 test "turbine water doesn't settle a tie in income" with scenarios {
@@ -656,7 +660,7 @@ test "turbine water doesn't settle a tie in income" with scenarios {
 
     """
   with_tool(() => {
-    expect report_on(plan, "--exact").ends_with(opening_with_both + expected)
+    expect report_on(plan, "--exact").ends_with(full_legend + expected)
   })
 }
 
@@ -688,9 +692,7 @@ test "the largest amount at the highest price is exact to the last place" with s
     Recommended: All
 
     """
-  with_tool(() => {
-    expect report_on(plan).ends_with(opening_with_both + expected)
-  })
+  with_tool(() => { expect report_on(plan).ends_with(full_legend + expected) })
 }
 
 test "a missing or badly written price is refused, with its line" with scenarios {
@@ -703,10 +705,7 @@ test "a missing or badly written price is refused, with its line" with scenarios
   )
   plan = "capacity 2; shortage limit 10%; season Wet; inflows 2; irrigation 0; {rest}; "
     + "table Steady; levels 0-2 release 1"
-  with_tool(() => {
-    expect run_command("-", input: with_line_ends(plan))
-      == CommandResult { exit_code: 1, stderr: "release-odds: {message}\n" }
-  })
+  with_tool(() => { expect run_on(plan) == refusal(message) })
 }
 
 test "the table in use and its margin are shown under the limit" with scenarios {
@@ -748,13 +747,7 @@ test "a table in use that breaks the limit isn't recommended, even with no gain"
 const cautious_and_nudged = """
   capacity 20
   shortage limit 10%
-  season Monsoon; inflows 24 31 18 27 35 22 14 29 26 20; irrigation 2; need 3; price 10
-    surplus price 4.80
-  season Autumn; inflows 9 12 7 10 13 8 5 11 9 8; irrigation 2; need 3; price 10
-  season Winter; inflows 3 4 2 3 5 3 1 4 3 2; irrigation 3; need 3; price 10
-    surplus price 8.40
-  season Spring; inflows 2 4 1 3 5 2 1 3 4 2; irrigation 5; need 3; price 10
-    surplus price 8.40
+  {village_seasons_with_needs}
   table Cautious; levels 0-9 release 8 3 1 0; levels 10-20 release 10 6 4 3
   table Nudged; levels 0-9 release 9 3 1 0; levels 10-20 release 10 6 4 3
   """
@@ -766,11 +759,9 @@ test "a gain of 0.75% isn't worth a change under a margin of 3%" with scenarios 
     Shortage limit: 10.00% in each season
     In use: Cautious, with a margin of 3.00%
 
-    Shortage, Fields short, Empty and Spill are long-run chances. A shortage is when
-    the turbine or the fields get less than they ask for. Turbine and Spilled are
-    average units of water.
-    Village short is the chance that the village's need isn't met, a shortage too.
-    Income is what the turbine earns on average.
+    {legend}
+    {needs_legend}
+    {prices_legend}
 
     Table Nudged
       From any level, years come to start at levels 0-15.
@@ -840,9 +831,7 @@ test "a gain that's exactly the margin isn't worth a change" with scenarios {
     Shortage limit: 1/10 in each season
     In use: Old way, with a margin of 1/4
 
-    Shortage, Fields short, Empty and Spill are long-run chances. A shortage is when
-    the turbine or the fields get less than they ask for. Turbine and Spilled are
-    average units of water.
+    {legend}
 
     Table New way
       From any level, years come to start at level 1.
@@ -935,8 +924,7 @@ test "an unknown table in use, or a margin without one, is refused with its line
     ("margin 5%", "a margin requires an 'in use' line"),
   )
   with_tool(() => {
-    expect run_command("-", input: with_line_ends(old_and_new_way(line)))
-      == CommandResult { exit_code: 1, stderr: "release-odds: line 3: {message}\n" }
+    expect run_on(old_and_new_way(line)) == refusal("line 3: {message}")
   })
 }
 
@@ -953,9 +941,7 @@ test "the report shows a record that was pasted twice, split or cut short" with 
     Years of inflows: 11 in Monsoon, 4 in Autumn, 2 in Late winter
     Shortage limit: 10.00% in each season
 
-    Shortage, Fields short, Empty and Spill are long-run chances. A shortage is when
-    the turbine or the fields get less than they ask for. Turbine and Spilled are
-    average units of water.
+    {legend}
 
     Table T
       From any level, years come to start at levels 0, 2.
@@ -1146,10 +1132,7 @@ test "a Nepali name that reads like an earlier one, or a blank cell, is refused"
   )
   plan = "capacity 0; shortage limit 10%; season पौष; inflows 2; irrigation 0; "
     + "table छोटो; levels 0 release 1; {lines}"
-  with_tool(() => {
-    expect run_command("-", input: with_line_ends(plan))
-      == CommandResult { exit_code: 1, stderr: "release-odds: line 8: {message}\n" }
-  })
+  with_tool(() => { expect run_on(plan) == refusal("line 8: {message}") })
 }
 
 const size_warning =
@@ -1165,7 +1148,7 @@ fn flooded(capacity: Int, season_count: Int) -> Text {
 test "many seasons bring the warning at a smaller capacity" with scenarios {
   (capacity, season_count) = each((200, 365), (1847, 13))
   with_tool(() => {
-    result = run_command("-", input: flooded(capacity, season_count))
+    result = run_on(flooded(capacity, season_count))
     expect result.exit_code == 0 and result.stdout.ends_with("\nRecommended: T\n")
     expect result.stderr == size_warning
   })
@@ -1182,7 +1165,7 @@ test "the warning begins just above either size, and is printed once" with scena
     (100, 241, true),
   )
   with_tool(() => {
-    result = run_command("-", input: flooded(capacity, season_count))
+    result = run_on(flooded(capacity, season_count))
     expect result.exit_code == 0 and result.stderr == if is_large { size_warning } else { "" }
   })
 }
