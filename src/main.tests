@@ -53,23 +53,23 @@ const needs_legend =
 const prices_legend = "Income is what the turbine earns on average."
 const full_legend = "{legend}\n{needs_legend}\n{prices_legend}\n\n"
 
-fn with_tool(scene: fn()) {
+pub fn with_tool(scene: fn()) {
   scenarios.run(main, autostart: false, files: [("plan", two_seasons)], scene)
 }
 
 // Runs the command on a plan in which a semicolon ends a line.
-fn run_on(plan: Str, options: Str = "") -> CommandResult {
+pub fn run_on(plan: Str, options: Str = "") -> CommandResult {
   run_command("- {options}", input: with_line_ends(plan))
 }
 
-fn report_on(plan: Str, options: Str = "") -> Text {
+pub fn report_on(plan: Str, options: Str = "") -> Text {
   result = run_on(plan, options)
   expect result.exit_code == 0 and result.stderr == ""
   result.stdout
 }
 
 // How the command ends if a plan has a mistake. It prints no report.
-fn refusal(message: Str) -> CommandResult {
+pub fn refusal(message: Str) -> CommandResult {
   CommandResult { exit_code: 1, stderr: "release-odds: {message}\n" }
 }
 
@@ -355,83 +355,6 @@ test "each failure has its message and exit code, and prints no report" with sce
     expect run_command("x")
       == CommandResult { exit_code: 2, stderr: "release-odds: \"x\": no such file or folder\n" }
     expect run_command("").exit_code == 2
-  })
-}
-
-fn always_full(capacity: Int) -> Text {
-  "capacity {capacity}\nshortage limit 0%\nseason a\ninflows 1\nirrigation 0\n"
-    + "table t\nlevels 0-{capacity} release 0"
-}
-
-test "a large capacity brings a warning, and a huge one is refused" with scenarios {
-  with_tool(() => {
-    expect report_on(always_full(2000)).ends_with("Recommended: t\n")
-
-    large = run_on(always_full(2001))
-    expect large.exit_code == 0 and large.stdout.ends_with("Recommended: t\n")
-    expect large.stderr == size_warning
-
-    for capacity in [1 << 30, 1_000_000_000_000_000_000] {
-      expect run_on(always_full(capacity)) == refusal(capacity_refusal)
-    }
-  })
-}
-
-// An easy plan at any capacity, since every year ends empty.
-fn always_emptied(capacity: Int) -> Text {
-  "capacity {capacity}\nshortage limit 1/2\nseason Year\ninflows 6000 20000\nirrigation 6000\n"
-    + "table Open\nlevels 0-{capacity} release 14000"
-}
-
-test "a capacity of 5000 gets its report, and other amounts may be larger" with scenarios {
-  ending = """
-    Table Open
-      From any level, years come to start at level 0.
-      Season  Shortage  Fields short  Empty  Spill  Turbine  Spilled
-      Year      50.00%            0%   100%     0%  7000.00     0.00
-
-    Ranking
-      #  Table  Worst shortage  Turbine a year  Spilled a year  Limit
-      1  Open           50.00%         7000.00            0.00  kept
-
-    Recommended: Open
-
-    """
-  with_tool(() => {
-    result = run_on(always_emptied(5000))
-    expect result.exit_code == 0 and result.stderr.ends_with("try a larger unit of water\n")
-    expect result.stdout.starts_with("Capacity: 5,000 units\n") and result.stdout.ends_with(ending)
-  })
-}
-
-const capacity_refusal = "line 1: the capacity can be at most 5000; try a larger unit of water"
-
-test "a capacity above 5000 is refused, as in a plan in cubic meters" with scenarios {
-  cubic_meters = """
-    capacity 200000
-    shortage limit 10%
-    season Monsoon
-    inflows 242201 319325 181033 274179 351931 228117 147364 297737 266219 203439
-    irrigation 20000
-    season Autumn
-    inflows 91537 127993 70464 106386 137090 89952 50034 117297 94363 83748
-    irrigation 20000
-    season Winter
-    inflows 39685 41674 25200 30501 50365 30416 18870 40150 36245 23548
-    irrigation 30000
-    season Spring
-    inflows 26915 40475 18644 33632 57174 28123 19058 33818 45663 23782
-    irrigation 50000
-    table Balanced
-    levels 0-49999 release 100000 30000 0 0
-    levels 50000-99999 release 120000 50000 20000 20000
-    levels 100000-200000 release 120000 70000 60000 60000
-    """
-  with_tool(() => {
-    // The easy plan comes first, so that this test can fail without using up the memory.
-    for plan in [always_emptied(5001), cubic_meters] {
-      expect run_on(plan) == refusal(capacity_refusal)
-    }
   })
 }
 
@@ -1133,41 +1056,6 @@ test "a Nepali name that reads like an earlier one, or a blank cell, is refused"
   plan = "capacity 0; shortage limit 10%; season पौष; inflows 2; irrigation 0; "
     + "table छोटो; levels 0 release 1; {lines}"
   with_tool(() => { expect run_on(plan) == refusal("line 8: {message}") })
-}
-
-const size_warning =
-  "release-odds: this many levels may take a lot of time and memory; try a larger unit of water\n"
-
-// An easy plan of any size, since every season fills the reservoir.
-fn flooded(capacity: Int, season_count: Int) -> Text {
-  seasons = List.filled_by(season_count, index => "season {index}\ninflows 9000\nirrigation 0\n")
-  "capacity {capacity}\nshortage limit 10%\n{seasons.join("")}"
-    + "table T\nlevels 0-{capacity} release 100"
-}
-
-test "many seasons bring the warning at a smaller capacity" with scenarios {
-  (capacity, season_count) = each((200, 365), (1847, 13))
-  with_tool(() => {
-    result = run_on(flooded(capacity, season_count))
-    expect result.exit_code == 0 and result.stdout.ends_with("\nRecommended: T\n")
-    expect result.stderr == size_warning
-  })
-}
-
-test "the warning begins just above either size, and is printed once" with scenarios {
-  (capacity, season_count, is_large) = each(
-    (2000, 12, false),
-    (2000, 13, true),
-    (2001, 1, true),
-    (2001, 13, true),
-    (1846, 13, false),
-    (100, 240, false),
-    (100, 241, true),
-  )
-  with_tool(() => {
-    result = run_on(flooded(capacity, season_count))
-    expect result.exit_code == 0 and result.stderr == if is_large { size_warning } else { "" }
-  })
 }
 
 // The product of the distinct smallest prime factors of the 1,000 numbers from 2^50 - 27 upward,
