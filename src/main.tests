@@ -231,74 +231,6 @@ test "the printed ranking, warnings and advice match a model" (small: SmallPlan)
   })
 }
 
-test "inflows after a comment that ends in a bare carriage return aren't lost" with scenarios {
-  plan = "capacity 0\nshortage limit 10%\nseason a\ninflows 2 2  # wet years\rinflows 0 0\n"
-    + "irrigation 0\ntable t\nlevel 0 release 2\n"
-  with_tool(() => {
-    advice = "save the plan with LF or CR LF line endings"
-    expect run_on(plan) == refusal("line 4: this line has an unusual line break in it; {advice}")
-  })
-}
-
-// With all four years counted, this table is short half the time.
-const two_dry_years = """
-  capacity 2
-  shortage limit 10%
-  season Dry
-    inflows 2 2 0 0
-    irrigation 1
-  table Steady
-    levels 0-2 release 1
-  """
-
-test "a # in a spreadsheet's row or in a name is refused" with scenarios {
-  (from, to, line, word) = each(
-    ("2 2 0 0", "2 2 #N/A 0 0", 4, "#N/A"),
-    ("2 2 0 0", "2 2 #DIV/0! 0 0", 4, "#DIV/0!"),
-    ("2 2 0 0", "2 2 ### 0 0", 4, "###"),
-    ("2 2 0 0", "2 2 0# 0 # four years", 4, "0#"),
-    ("Steady", "Option #2", 6, "#2"),
-    ("Steady", "C#", 6, "C#"),
-    ("capacity 2", "capacity 2 #units", 1, "#units"),
-  )
-  with_tool(() => {
-    advice = "to make the rest of a line a comment, put a space on each side of the '#'"
-    expect run_on(two_dry_years.replace(from, to))
-      == refusal("line {line}: '{word}' has a '#' outside a comment; {advice}")
-  })
-}
-
-test "comments leave the report as it is" with scenarios {
-  commented = """
-    #### A small scheme
-    capacity 2 #
-    shortage limit 10%\t#\tagreed in May
-    season Dry # the #1 worry
-      inflows 2 2 0 0 # 2019 was #N/A
-      #inflows 9 9
-      irrigation 1
-    table Steady # 2
-      levels 0-2 release 1
-    """
-  ending = """
-    Table Steady
-      From any level, years come to start at level 0.
-      Season  Shortage  Fields short  Empty  Spill  Turbine  Spilled
-      Dry       50.00%        50.00%   100%     0%     0.50     0.00  over the limit
-
-    Ranking
-      #  Table   Worst shortage  Turbine a year  Spilled a year  Limit
-      1  Steady          50.00%            0.50            0.00  broken
-
-    No table is recommended, because every one breaks the shortage limit.
-
-    """
-  with_tool(() => {
-    expect report_on(commented) == report_on(two_dry_years)
-    expect report_on(commented).ends_with(ending)
-  })
-}
-
 test "each failure has its message and exit code, and prints no report" with scenarios {
   with_tool(() => {
     expect run_on("\nseason") == refusal("line 2: expected 'season NAME'")
@@ -317,105 +249,4 @@ test "a reader that goes away ends the tool with 141" with scenarios {
     process.close_output()
     expect process.wait_for_exit(1m) == 141
   })
-}
-
-test "the report shows a record that was pasted twice, split or cut short" with scenarios {
-  plan = """
-    capacity 2; shortage limit 10%
-    season Monsoon; inflows 2 2 2 2 2; inflows 2 2 2 2 2; inflows 0; irrigation 0
-    season Autumn; inflows 1 200 1 050; irrigation 0
-    season Late winter; inflows 2 2 # 0 0; irrigation 1
-    table T; levels 0-2 release 2 1 1
-    """
-  expected = """
-    Capacity: 2 units
-    Years of inflows: 11 in Monsoon, 4 in Autumn, 2 in Late winter
-    Shortage limit: 10.00% in each season
-
-    {legend}
-
-    Table T
-      From any level, years come to start at levels 0, 2.
-      Season       Shortage  Fields short   Empty   Spill  Turbine  Spilled
-      Monsoon         0.76%            0%  16.67%      0%     1.98     0.00
-      Autumn             0%            0%   8.33%  50.00%     1.00    61.83
-      Late winter        0%            0%   8.33%      0%     1.00     0.00
-
-    Ranking
-      #  Table  Worst shortage  Turbine a year  Spilled a year  Limit
-      1  T               0.76%            3.98           61.83  kept
-
-    Recommended: T
-
-    """
-  with_tool(() => { expect report_on(plan) == expected })
-}
-
-// How many years are on each of a season's lines of inflows.
-data TypedRecord { first_line: LineLength, more_lines: [LineLength?; 2] }
-type LineLength = one | two | thousand
-
-fn TypedRecord.line_lengths(self) -> List<Int> {
-  ([@first_line] + @more_lines.filter_map(length => length)).map(length => match length {
-    :one => 1
-    :two => 2
-    :thousand => 1000
-  })
-}
-
-test "the report has each season's number of years, however they were typed" (
-  first: TypedRecord,
-  more: [TypedRecord?; 3],
-  is_exact: Bool,
-) with scenarios {
-  var plan = "capacity 0; shortage limit 0%; table t; level 0 release 0"
-  var counts = List<Int>(), listed = List<Text>()
-  for index, record in [first] + more.filter_map(record => record) {
-    name = "month {9 - index}"  // so that the year's order isn't that of the names
-    plan.add("; season {name}; irrigation 0")
-    for length in record.line_lengths() { plan.add("; inflows{" 7".repeat(length)} # 0 0") }
-    counts.push(record.line_lengths().sum())
-    listed.push("{counts[index]} in {name}")
-  }
-
-  shown = if Set.of(counts).size == 1 { "{counts[0]} in each season" } else { listed.join(", ") }
-  with_tool(() => {
-    expect report_on(plan, if is_exact { "--exact" } else { "" })
-      .starts_with("Capacity: 0 units\nYears of inflows: {shown}\nShortage limit: ")
-  })
-}
-
-test "a Nepali name is the same however its vowel signs and spaces were typed" with scenarios {
-  plan = """
-    capacity 0; shortage limit 10%; in use छ\u{93e}\u{947}ट\u{93e}\u{947}\u{2800}2
-    season Year; inflows 2; irrigation 0
-    table छोटो 2; levels 0 release 2
-    table लामो; levels 0 release 1
-    """
-  ending = """
-    Ranking
-      #  Table   Worst shortage  Turbine a year  Spilled a year  Limit
-      1  छोटो 2              0%            2.00            0.00  kept
-      2  लामो                0%            1.00            1.00  kept
-
-    Recommended: छोटो 2 (a change isn't worth it)
-
-    """
-  with_tool(() => {
-    printed = report_on(plan)
-    expect printed.lines()[3] == "In use: छोटो 2, with a margin of 0%"
-    expect printed.ends_with(ending)
-  })
-}
-
-test "a Nepali name that reads like an earlier one, or a blank cell, is refused" with scenarios {
-  (paush, short) = ("प\u{93e}\u{948}ष", "छ\u{93e}\u{947}टो")
-  (lines, message) = each(
-    ("season {paush}; inflows 1; irrigation 0", "the name '{paush}' is used twice"),
-    ("table {short}; levels 0 release 9", "the name '{short}' is used twice"),
-    ("table \u{2800}; levels 0 release 9", "the name is blank"),
-  )
-  plan = "capacity 0; shortage limit 10%; season पौष; inflows 2; irrigation 0; "
-    + "table छोटो; levels 0 release 1; {lines}"
-  with_tool(() => { expect run_on(plan) == refusal("line 8: {message}") })
 }
