@@ -1,4 +1,5 @@
-// Reads each table's section back, and compares it with the odds. main.tests has the exact layout.
+// Reads each table's section back, and compares it with the odds. The tests in command/ have the
+// exact layout.
 import ./model
 import ./odds { TableOdds }
 import ./samples { DeepPlan, SmallPlan, plan_of }
