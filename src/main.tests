@@ -79,8 +79,11 @@ test "each failure has its message and exit code, and prints no report" {
     expect run_on("") == refusal("the plan has no 'capacity' line")
     scenarios.write_file("binary", [0xff, 0xfe])
     expect run_command("binary") == refusal("the plan isn't UTF-8 text")
-    expect run_command("x")
-      == CommandResult { exit_code: 2, stderr: "release-odds: \"x\": no such file or folder\n" }
+    expect run_command("missing.plan") == CommandResult {
+      exit_code: 2,
+      stderr: "release-odds: \"missing.plan\": no such file or folder\n",
+    }
+
     expect run_command("").exit_code == 2
   })
 }

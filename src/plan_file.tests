@@ -120,6 +120,25 @@ test "a line that can't be read is refused" {
     == "12: the name has a character that can't be printed"
 }
 
+test "a line that stops after its first word is told its form" {
+  (word, expected) = each(
+    ("capacity", "'capacity UNITS'"),
+    ("shortage", "'shortage limit CHANCE'"),
+    ("in", "'in use NAME', not 'in'"),
+    ("margin", "'margin SHARE', not 'margin'"),
+    ("season", "'season NAME'"),
+    ("inflows", "'inflows UNITS ...'"),
+    ("irrigation", "'irrigation UNITS'"),
+    ("need", "'need UNITS', not 'need'"),
+    ("price", "'price AMOUNT', not 'price'"),
+    ("surplus", "'surplus price AMOUNT', not 'surplus'"),
+    ("table", "'table NAME'"),
+    ("level", "'levels LOW-HIGH release UNITS ...'"),
+    ("levels", "'levels LOW-HIGH release UNITS ...'"),
+  )
+  expect complaint(word) == "1: expected {expected}"
+}
+
 test "an amount is a whole number that isn't negative" {
   word = each("-1", "1.5", "1,200", "x", "1000000000000000001", "99999999999999999999999")
   expect complaint(edited("3 5", word))
@@ -233,6 +252,26 @@ test "nothing may be given twice, or out of its place" {
   expect complaint(edited("level 0 release 0", "inflows 1"))
     == "14: this belongs under a 'season' line"
   expect complaint(edited("table Careful", "")) == "13: this belongs under a 'table' line"
+}
+
+test "a second line is refused as a repeat, whatever else is wrong with its value" {
+  (keyword, value, subject) = each(
+    ("capacity", "1", "capacity"),
+    ("shortage limit", "1%", "shortage limit"),
+    ("in use", "Careful", "table in use"),
+    ("margin", "1%", "margin"),
+    ("irrigation", "1", "irrigation"),
+    ("need", "1", "need"),
+    ("price", "1", "price"),
+    ("surplus price", "1", "surplus price"),
+  )
+  expect complaint("season a\n{keyword} {value}\n{keyword} x") == "3: the {subject} is given twice"
+}
+
+test "a line that's out of its place is refused for that, before its value is read" {
+  keyword = each("inflows", "irrigation", "need", "price", "surplus price")
+  expect complaint("{keyword} x") == "1: this belongs under a 'season' line"
+  expect complaint("level x release x") == "1: this belongs under a 'table' line"
 }
 
 test "a line belongs to the heading just above it, and to no earlier one" {

@@ -1,8 +1,45 @@
-// How a plan's text is read: its line ends, comments and names.
-import server/scenarios
-import ../main { refusal, report_on, run_on, with_tool }
+// How a plan's text is read: its line ends, comments, names and mistakes.
+import server/scenarios { CommandResult, run_command }
+import ../main { legend, refusal, report_on, run_on, with_tool }
 
 with scenarios
+
+test "a file from Windows is read, with tabs, and with its parts in any order" {
+  plan = "\u{feff}capacity\t2\r\nshortage limit 1/6\r\n"
+    + "table Steady\r\nlevels 1-2 release 1\r\nlevel 0 release 0 1\r\n"
+    + "season Wet\r\ninflows 1\r\nirrigation 0\r\ninflows\t3 3\r\n"
+    + "season Dry\r\nirrigation 1\r\ninflows 0 1\r\n"
+  expected = """
+    Capacity: 2 units
+    Years of inflows: 3 in Wet, 2 in Dry
+    Shortage limit: 1/6 in each season
+
+    {legend}
+
+    Table Steady
+      From any level, years come to start at levels 0-1.
+      Season  Shortage  Fields short  Empty  Spill  Turbine  Spilled
+      Wet            0             0      0    2/3      1/3      2/3
+      Dry          1/6             0    2/3      0      5/6        0
+
+      The chance that each season starts at each level:
+      Level  Wet  Dry
+          0  2/3    0
+          1  1/3  1/3
+          2    0  2/3
+
+    Ranking
+      #  Table   Worst shortage  Turbine a year  Spilled a year  Limit
+      1  Steady             1/6             7/6             2/3  kept
+
+    Recommended: Steady
+
+    """
+  with_tool(() => {
+    scenarios.write_file("a.plan", plan)
+    expect run_command("--exact --levels a.plan") == CommandResult { stdout: expected }
+  })
+}
 
 test "inflows after a comment that ends in a bare carriage return aren't lost" {
   plan = "capacity 0\nshortage limit 10%\nseason a\ninflows 2 2  # wet years\rinflows 0 0\n"
@@ -105,4 +142,22 @@ test "a Nepali name that reads like an earlier one, or a blank cell, is refused"
   plan = "capacity 0; shortage limit 10%; season पौष; inflows 2; irrigation 0; "
     + "table छोटो; levels 0 release 1; {lines}"
   with_tool(() => { expect run_on(plan) == refusal("line 8: {message}") })
+}
+
+test "a mistake is reported at its own line, or a gap at its table's" {
+  (capacity, lines, message) = each(
+    (
+      2,
+      "table Gap; level 2 release 1; level 0 release 1",
+      "line 6: this table has no row for level 1",
+    ),
+    (
+      0,
+      "need 1; price 10; surplus price 4; surplus price x; table T; level 0 release 1",
+      "line 9: the surplus price is given twice",
+    ),
+    (0, "need 3 kW; table T; level 0 release 1", "line 6: expected 'need UNITS', not 'need 3 kW'"),
+  )
+  plan = "capacity {capacity}; shortage limit 10%; season Year; inflows 2; irrigation 0; {lines}"
+  with_tool(() => { expect run_on(plan) == refusal(message) })
 }

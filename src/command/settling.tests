@@ -51,6 +51,47 @@ test "the report says when the level goes round a cycle" {
   with_tool(() => { expect report_on(plan).contains(expected) })
 }
 
+test "each pattern has its own cycle and its own levels" {
+  plan = """
+    capacity 3; shortage limit 10%; season Year; inflows 1; irrigation 0
+    table Round; level 0 release 1; levels 1-2 release 0; level 3 release 3
+    """
+  ending = """
+    Table Round
+      The long-run pattern depends on the starting level. There are 2 patterns.
+
+      Pattern 1 is reached from level 0.
+      Years come to start at level 0.
+      Season  Shortage  Fields short  Empty  Spill  Turbine  Spilled
+      Year          0%            0%   100%     0%     1.00     0.00
+
+      The chance that each season starts at each level:
+      Level  Year
+          0  100%
+
+      Pattern 2 is reached from levels 1-3.
+      Years come to start at levels 1-3.
+      The level follows a 3-year cycle, whose timing depends on the starting level.
+      These odds are averages over the cycle.
+      Season  Shortage  Fields short  Empty  Spill  Turbine  Spilled
+      Year          0%            0%     0%     0%     1.00     0.00
+
+      The chance that each season starts at each level:
+      Level    Year
+          1  33.33%
+          2  33.33%
+          3  33.33%
+
+    Ranking
+      #  Table  Worst shortage  Turbine a year  Spilled a year  Limit
+      1  Round              0%            1.00            0.00  kept   depends on the starting level (worst shown)
+
+    Recommended: Round
+
+    """
+  with_tool(() => { expect report_on(plan, "--levels").ends_with(ending) })
+}
+
 test "the report warns of a long run that takes billions of years to come" {
   plan = """
     capacity 20; shortage limit 5%
