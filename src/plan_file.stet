@@ -9,12 +9,15 @@ import ./water { Units, max_units }
 // `line` is none if the mistake is in the plan as a whole.
 pub data Mistake { line: Int?, message: Text }
 
-// What has been read so far. Each part keeps its line's number, for the checks at the end.
+// A value with the number of its line, for the checks that wait until the whole plan has been read.
+data Located<T> { line: Int, value: T }
+
+// What has been read so far.
 data Draft {
   capacity: Capacity? = none,
   shortage_limit: Fraction? = none,
-  in_use: InUseDraft? = none,
-  margin: MarginDraft? = none,
+  in_use: Located<Text>? = none,
+  margin: Located<Fraction>? = none,
   seasons: List<SeasonDraft> = [],
   tables: List<TableDraft> = [],
   section: Section = :top,
@@ -23,20 +26,15 @@ data Draft {
 type Section = top | season | table
 
 data SeasonDraft {
-  line: Int,
-  name: Text,
+  name: Located<Text>,
   inflows: List<Units> = [],
   irrigation: Units? = none,
   need: Units? = none,
   price: Price? = none,
-  surplus: SurplusDraft? = none,
+  surplus_price: Located<Price>? = none,
 }
 
-data InUseDraft { line: Int, name: Text }
-data MarginDraft { line: Int, share: Fraction }
-data SurplusDraft { line: Int, price: Price }
-data TableDraft { line: Int, name: Text, rows: List<Row> = [] }
-data Row { line: Int, band: Band }
+data TableDraft { name: Located<Text>, rows: List<Located<Band>> = [] }
 
 pub fn parse(text: Str) -> Plan {
   // A table with a gap, an overlap or a missing release is never accepted.
@@ -98,16 +96,16 @@ fn Draft.read_line(edit self, line: Int, words: [Str]) {
     }
     ["in", "use", _, ..] => {
       if @in_use is not none { fail mistake(line, "the table in use is given twice") }
-      @in_use = InUseDraft { line, name: words[2..].join(" ") }
+      @in_use = Located { line, value: words[2..].join(" ") }
     }
     ["margin", word] => {
       if @margin is not none { fail mistake(line, "the margin is given twice") }
       share = fraction.parse_chance(word)
         else fail mistake(line, "'{word}' isn't a margin from 0% to 100%, such as 2.5% or 1/20")
-      @margin = MarginDraft { line, share }
+      @margin = Located { line, value: share }
     }
     ["season", _, ..] => {
-      @seasons.push(SeasonDraft { line, name: parse_name(line, words[1..]) })
+      @seasons.push(SeasonDraft { name: parse_name(line, words[1..]) })
       @section = :season
     }
     ["inflows", _, ..] => {
@@ -131,16 +129,16 @@ fn Draft.read_line(edit self, line: Int, words: [Str]) {
     }
     ["surplus", "price", amount] => {
       edit season = @open_season(line)
-      if season.surplus is not none { fail mistake(line, "the surplus price is given twice") }
-      season.surplus = SurplusDraft { line, price: parse_price(line, amount) }
+      if season.surplus_price is not none { fail mistake(line, "the surplus price is given twice") }
+      season.surplus_price = Located { line, value: parse_price(line, amount) }
     }
     ["table", _, ..] => {
-      @tables.push(TableDraft { line, name: parse_name(line, words[1..]) })
+      @tables.push(TableDraft { name: parse_name(line, words[1..]) })
       @section = :table
     }
     ["level" | "levels", range, "release", _, ..] => {
       if @section != :table { fail mistake(line, "this belongs under a 'table' line") }
-      @tables[@tables.size - 1].rows.push(Row { line, band: parse_band(line, range, words[3..]) })
+      @tables[@tables.size - 1].rows.push(parse_row(line, range, words[3..]))
     }
     else => fail mistake(line, "expected {expectation(words)}")
   }
@@ -191,33 +189,31 @@ fn parse_price(line: Int, word: Str) -> Price {
     else fail mistake(line, "'{word}' isn't a price from 0 to {max_price}, such as 10, 4.8 or 8.40")
 }
 
-fn parse_name(line: Int, words: [Str]) -> Text {
+fn parse_name(line: Int, words: [Str]) -> Located<Text> {
   name = words.join(" ")
   if name.chars.any(char => char.is_unsafe_to_print()) {
     fail mistake(line, "the name has a character that can't be printed")
   }
 
-  name
+  Located { line, value: name }
 }
 
-// `lines` has the line of each name.
-fn check_names(names: [Text], lines: [Int]) {
-  require lines.size == names.size
-  claim if succeeds { can_be_told_apart(names) }
+fn check_names(names: [Located<Text>]) {
+  claim if succeeds { can_be_told_apart(names.map(name => name.value)) }
 
   var seen = Set<Text>()
   for index, name in names {
-    invariant every earlier in 0..index { seen.has(appearance(names[earlier])) }
+    invariant every earlier in 0..index { seen.has(appearance(names[earlier].value)) }
 
-    shown = appearance(name)
-    if shown == "" { fail mistake(lines[index], "the name is blank") }
+    shown = appearance(name.value)
+    if shown == "" { fail mistake(name.line, "the name is blank") }
     if not seen.add(shown) {
-      fail mistake(lines[index], "the name '{name}' is used twice")
+      fail mistake(name.line, "the name '{name.value}' is used twice")
     }
   }
 }
 
-fn parse_band(line: Int, range: Str, amounts: [Str]) -> Band {
+fn parse_row(line: Int, range: Str, amounts: [Str]) -> Located<Band> {
   (first, rest) = range.cut('-')
   last = rest else first
   if first.is_empty() or last.is_empty() {
@@ -227,7 +223,10 @@ fn parse_band(line: Int, range: Str, amounts: [Str]) -> Band {
   low = parse_units(line, first)
   high = parse_units(line, last)
   if low > high { fail mistake(line, "the levels {range} run backward") }
-  Band { low, high, releases: amounts.map(word => parse_units(line, word)) }
+  Located {
+    line,
+    value: Band { low, high, releases: amounts.map(word => parse_units(line, word)) },
+  }
 }
 
 fn Draft.finish(self) -> Plan {
@@ -238,16 +237,16 @@ fn Draft.finish(self) -> Plan {
   if @seasons.is_empty() { fail mistake(none, "the plan has no season") }
   if @tables.is_empty() { fail mistake(none, "the plan has no table") }
 
-  check_names(@seasons.map(season => season.name), @seasons.map(season => season.line))
-  check_names(@tables.map(table => table.name), @tables.map(table => table.line))
+  check_names(@seasons.map(season => season.name))
+  check_names(@tables.map(table => table.name))
 
   seasons = @seasons.map(season => season.finish())
   check_all_or_none(@seasons, "need", season => season.need is not none)
   check_all_or_none(@seasons, "price", season => season.price is not none)
 
   tables = @tables.map(table => table.finish(capacity, seasons.size))
-  prove seasons.map(season => season.name) == @seasons.map(season => season.name)
-  prove tables.map(table => table.name) == @tables.map(table => table.name)
+  prove seasons.map(season => season.name) == @seasons.map(season => season.name.value)
+  prove tables.map(table => table.name) == @tables.map(table => table.name.value)
   Plan { capacity, shortage_limit, seasons, tables, in_use: @find_in_use(tables) }
 }
 
@@ -257,22 +256,25 @@ fn Draft.find_in_use(self, tables: [ReleaseTable]) -> InUse? {
   }
 
   written = try @in_use
-  shown = appearance(written.name)
+  shown = appearance(written.value)
   table = tables.first_where(table => appearance(table.name) == shown)
-    else fail mistake(written.line, "the plan has no table named '{written.name}'")
-  InUse { name: table.name, margin: @margin?.share else Fraction(0, 1) }
+    else fail mistake(written.line, "the plan has no table named '{written.value}'")
+  InUse { name: table.name, margin: @margin?.value else Fraction(0, 1) }
 }
 
 fn SeasonDraft.finish(self) -> Season {
-  claim if succeeds { result.name == @name }
+  claim if succeeds { result.name == @name.value }
 
-  if @inflows.is_empty() { fail mistake(@line, "this season has no 'inflows' line") }
-  irrigation = @irrigation else fail mistake(@line, "this season has no 'irrigation' line")
-  Season { name: @name, inflows: @inflows, irrigation, need: @need, tariff: @tariff() }
+  if @inflows.is_empty() {
+    fail mistake(@name.line, "this season has no 'inflows' line")
+  }
+
+  irrigation = @irrigation else fail mistake(@name.line, "this season has no 'irrigation' line")
+  Season { name: @name.value, inflows: @inflows, irrigation, need: @need, tariff: @tariff() }
 }
 
 fn SeasonDraft.tariff(self) -> Tariff? {
-  if @surplus is some(surplus) {
+  if @surplus_price is some(surplus) {
     var missing = List<Text>()
     if @need is none { missing.push("a 'need' line") }
     if @price is none { missing.push("a 'price' line") }
@@ -281,22 +283,25 @@ fn SeasonDraft.tariff(self) -> Tariff? {
     }
   }
 
-  Tariff { price: try @price, surplus_price: @surplus?.price }
+  Tariff { price: try @price, surplus_price: @surplus_price?.value }
 }
 
 fn check_all_or_none(seasons: [SeasonDraft], keyword: Str, has_line: fn(SeasonDraft) -> Bool) {
   if seasons.any(has_line) and seasons.first_where(season => not has_line(season)) is some(season) {
-    fail mistake(season.line, "this season has no '{keyword}' line; if one has it, they all must")
+    fail mistake(
+      season.name.line,
+      "this season has no '{keyword}' line; if one has it, they all must",
+    )
   }
 }
 
 fn TableDraft.finish(self, capacity: Units, season_count: Size) -> ReleaseTable {
   claim if succeeds {
-    result.name == @name and result.is_complete(capacity, season_count)
+    result.name == @name.value and result.is_complete(capacity, season_count)
   }
 
   var bands = List<Band>(), next_level = 0
-  for row in @rows.sorted_by(row => row.band.low) {
+  for row in @rows.sorted_by(row => row.value.low) {
     invariant 0 <= next_level <= capacity + 1
     invariant every band in bands {
       band.high < next_level and band.releases.size == season_count
@@ -306,30 +311,30 @@ fn TableDraft.finish(self, capacity: Units, season_count: Size) -> ReleaseTable 
       bands.count(band => band.covers(level)) == Int(level < next_level)
     }
 
-    band = row.band
+    band = row.value
     if band.high > capacity {
       fail mistake(row.line, "level {band.high} is above the capacity of {capacity}")
     }
 
     if band.low < next_level { fail mistake(row.line, "level {band.low} is in two rows") }
     if band.low > next_level { break }
-    bands.push(Band { ..band, releases: row.release_by_season(season_count) })
+    bands.push(Band { ..band, releases: release_by_season(row, season_count) })
     next_level = band.high + 1
   }
 
   if next_level <= capacity {
-    fail mistake(@line, "this table has no row for level {next_level}")
+    fail mistake(@name.line, "this table has no row for level {next_level}")
   }
 
-  ReleaseTable { name: @name, bands }
+  ReleaseTable { name: @name.value, bands }
 }
 
-fn Row.release_by_season(self, season_count: Size) -> List<Units> {
-  releases = @band.releases
+fn release_by_season(row: Located<Band>, season_count: Size) -> List<Units> {
+  releases = row.value.releases
   if releases.size == season_count { return releases }
   if releases.size == 1 { return List.filled(season_count, releases[0]) }
   fail mistake(
-    @line,
+    row.line,
     "expected one release for each season ({season_count}) or one for all, not {releases.size}",
   )
 }
