@@ -86,24 +86,16 @@ fn Draft.read_line(edit self, line: Int, words: [Str]) {
   match words {
     [] => {}
     ["capacity", amount] => {
-      if @capacity is not none { fail mistake(line, "the capacity is given twice") }
-      @capacity = parse_capacity(line, amount)
+      set_once(edit @capacity, line, "the capacity", () => parse_capacity(line, amount))
     }
     ["shortage", "limit", chance] => {
-      if @shortage_limit is not none { fail mistake(line, "the shortage limit is given twice") }
-      @shortage_limit = fraction.parse_chance(chance)
-        else fail mistake(line, "'{chance}' isn't a chance from 0% to 100%, such as 2.5% or 1/20")
+      set_once(edit @shortage_limit, line, "the shortage limit", () => parse_limit(line, chance))
     }
     ["in", "use", _, ..] => {
-      if @in_use is not none { fail mistake(line, "the table in use is given twice") }
-      @in_use = Located { line, value: words[2..].join(" ") }
+      name = Located { line, value: words[2..].join(" ") }
+      set_once(edit @in_use, line, "the table in use", () => name)
     }
-    ["margin", word] => {
-      if @margin is not none { fail mistake(line, "the margin is given twice") }
-      share = fraction.parse_chance(word)
-        else fail mistake(line, "'{word}' isn't a margin from 0% to 100%, such as 2.5% or 1/20")
-      @margin = Located { line, value: share }
-    }
+    ["margin", share] => set_once(edit @margin, line, "the margin", () => parse_margin(line, share))
     ["season", _, ..] => {
       @seasons.push(SeasonDraft { name: parse_name(line, words[1..]) })
       @section = :season
@@ -114,23 +106,21 @@ fn Draft.read_line(edit self, line: Int, words: [Str]) {
     }
     ["irrigation", amount] => {
       edit season = @open_season(line)
-      if season.irrigation is not none { fail mistake(line, "the irrigation is given twice") }
-      season.irrigation = parse_units(line, amount)
+      set_once(edit season.irrigation, line, "the irrigation", () => parse_units(line, amount))
     }
     ["need", amount] => {
       edit season = @open_season(line)
-      if season.need is not none { fail mistake(line, "the need is given twice") }
-      season.need = parse_units(line, amount)
+      set_once(edit season.need, line, "the need", () => parse_units(line, amount))
     }
     ["price", amount] => {
       edit season = @open_season(line)
-      if season.price is not none { fail mistake(line, "the price is given twice") }
-      season.price = parse_price(line, amount)
+      set_once(edit season.price, line, "the price", () => parse_price(line, amount))
     }
     ["surplus", "price", amount] => {
       edit season = @open_season(line)
-      if season.surplus_price is not none { fail mistake(line, "the surplus price is given twice") }
-      season.surplus_price = Located { line, value: parse_price(line, amount) }
+      set_once(edit season.surplus_price, line, "the surplus price", () => {
+        Located { line, value: parse_price(line, amount) }
+      })
     }
     ["table", _, ..] => {
       @tables.push(TableDraft { name: parse_name(line, words[1..]) })
@@ -144,25 +134,46 @@ fn Draft.read_line(edit self, line: Int, words: [Str]) {
   }
 }
 
+// The value is read last, so that a repeated line is refused as a repeat even if its value is bad.
+fn set_once<T>(edit field: T?, line: Int, subject: Str, read_value: fn() -> T fails Mistake) {
+  if field is not none { fail mistake(line, "{subject} is given twice") }
+  field = read_value()
+}
+
+// The lines that `read_line` takes, as the messages give them. A plan may omit an optional one.
+table LineForm   | keyword: Str     | operands: Str                | is_optional: Bool {
+  capacity       | "capacity"       | "UNITS"                      | false
+  shortage_limit | "shortage limit" | "CHANCE"                     | false
+  in_use         | "in use"         | "NAME"                       | true
+  margin         | "margin"         | "SHARE"                      | true
+  season         | "season"         | "NAME"                       | false
+  inflows        | "inflows"        | "UNITS ..."                  | false
+  irrigation     | "irrigation"     | "UNITS"                      | false
+  need           | "need"           | "UNITS"                      | true
+  price          | "price"          | "AMOUNT"                     | true
+  surplus_price  | "surplus price"  | "AMOUNT"                     | true
+  table          | "table"          | "NAME"                       | false
+  levels         | "levels"         | "LOW-HIGH release UNITS ..." | false
+}
+
+fn LineForm.begins_with(self, word: Str) -> Bool {
+  word == @keyword.cut(' ').0 or (self is :levels and word == "level")
+}
+
 // What a line that can't be read should have been.
 fn expectation(words: [Str]) -> Text {
-  written = words.join(" ")
-  match words[0] {
-    "capacity" => "'capacity UNITS'"
-    "shortage" => "'shortage limit CHANCE'"
-    "in" => "'in use NAME', not '{written}'"
-    "margin" => "'margin SHARE', not '{written}'"
-    "season" => "'season NAME'"
-    "inflows" => "'inflows UNITS ...'"
-    "irrigation" => "'irrigation UNITS'"
-    "need" => "'need UNITS', not '{written}'"
-    "price" => "'price AMOUNT', not '{written}'"
-    "surplus" => "'surplus price AMOUNT', not '{written}'"
-    "table" => "'table NAME'"
-    "level" | "levels" => "'levels LOW-HIGH release UNITS ...'"
-    unknown => "capacity, shortage limit, in use, margin, season, inflows, irrigation, need, "
-      + "price, surplus price, table or levels, not '{unknown}'"
-  }
+  form = LineForm.all.first_where(form => form.begins_with(words[0]))
+    else return "{every_keyword()}, not '{words[0]}'"
+  expected = "'{form.keyword} {form.operands}'"
+
+  // The owner asked that a mistake in an optional line show the bad word, so those are quoted.
+  if form.is_optional { "{expected}, not '{words.join(" ")}'" } else { expected }
+}
+
+fn every_keyword() -> Text {
+  keywords = LineForm.all.map(form => form.keyword)
+  last = keywords.size - 1
+  "{keywords[..last].join(", ")} or {keywords[last]}"
 }
 
 fn Draft.open_season(edit self, line: Int) -> edit SeasonDraft fails Mistake {
@@ -182,6 +193,17 @@ fn parse_capacity(line: Int, word: Str) -> Capacity {
   }
 
   fail mistake(line, "'{word}' isn't a whole number from 0 to {max_capacity}")
+}
+
+fn parse_limit(line: Int, word: Str) -> Fraction {
+  fraction.parse_chance(word)
+    else fail mistake(line, "'{word}' isn't a chance from 0% to 100%, such as 2.5% or 1/20")
+}
+
+fn parse_margin(line: Int, word: Str) -> Located<Fraction> {
+  share = fraction.parse_chance(word)
+    else fail mistake(line, "'{word}' isn't a margin from 0% to 100%, such as 2.5% or 1/20")
+  Located { line, value: share }
 }
 
 fn parse_price(line: Int, word: Str) -> Price {
