@@ -22,6 +22,9 @@ pub spec fn at_most(a: Fraction, b: Fraction) -> Bool {
   a.numerator.value() * b.denominator.value() <= b.numerator.value() * a.denominator.value()
 }
 
+pub spec fn is_less(a: Fraction, b: Fraction) -> Bool { not at_most(b, a) }
+pub spec fn is_same(a: Fraction, b: Fraction) -> Bool { at_most(a, b) and at_most(b, a) }
+
 pub proof fn at_most_is_transitive(a: Fraction, b: Fraction, c: Fraction) {
   claim if at_most(a, b) and at_most(b, c) { at_most(a, c) }
 }

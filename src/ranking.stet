@@ -1,28 +1,12 @@
 // Ranks the tables, and decides which one to recommend.
-import ./fraction { Fraction, Ratio, at_most }
+import ./fraction { Fraction, Ratio, at_most, is_less, is_same }
 import ./odds { TableOdds }
 import ./plan { InUse, Plan }
-
-// A table, judged on each count by the worst of the patterns that it can settle into.
-pub data Standing {
-  odds: TableOdds,
-  keeps_limit: Bool,
-  worst_shortage: Fraction,  // in any season
-  least_income: Fraction?,   // in an average year, if the plan has prices
-  least_turbine: Fraction,   // in an average year
-  most_spill: Fraction,      // in an average year
-}
+import ./standing { Standing, benefit, judge, never_breaks }
 
 // The standings are best first. If there's a recommendation, it's the name of the first one or of
 // the table in use.
 pub data Ranking { standings: List<Standing>, recommended: Text? }
-
-spec fn never_breaks(table: TableOdds, limit: Fraction) -> Bool {
-  opaque
-  every outlook in table.outlooks {
-    every season in outlook.seasons { at_most(season.shortage, limit) }
-  }
-}
 
 spec fn supplies_village(table: TableOdds, plan: Plan) -> Bool {
   opaque
@@ -33,21 +17,6 @@ spec fn supplies_village(table: TableOdds, plan: Plan) -> Bool {
       }
     }
   }
-}
-
-// Each figure is that of some pattern, and no pattern's is worse.
-spec fn has_worst_shortage(standing: Standing) -> Bool {
-  never_breaks(standing.odds, standing.worst_shortage) and any outlook in standing.odds.outlooks {
-    any season in outlook.seasons { season.shortage == standing.worst_shortage }
-  }
-}
-
-spec fn is_less(a: Fraction, b: Fraction) -> Bool { not at_most(b, a) }
-spec fn is_same(a: Fraction, b: Fraction) -> Bool { at_most(a, b) and at_most(b, a) }
-
-// What the committee wants most of: income if there are prices, and otherwise turbine water.
-spec fn benefit(standing: Standing) -> Fraction {
-  if standing.least_income is some(income) { income } else { standing.least_turbine }
 }
 
 // The order that NOTES.md gives. Two tables tie if neither is better than the other.
@@ -201,9 +170,6 @@ fn gains_more_than(best: Fraction, own: Fraction, margin: Fraction) -> Bool {
   not best.is_at_most(own.raised_by(margin))
 }
 
-// What tables are compared by: yearly income or, without prices, yearly turbine water.
-fn Standing.figure(self) -> Fraction { @least_income else @least_turbine }
-
 proof fn prices_give_income(standing: Standing, plan: Plan) {
   require standing.odds.counts_needs_and_prices(plan)
   require standing == judge(standing.odds, plan.shortage_limit)
@@ -238,54 +204,6 @@ pub fn rank(tables: [TableOdds], limit: Fraction) -> List<Standing> {
   var standings = tables.map(table => judge(table, limit))
   sort(edit standings)
   standings
-}
-
-fn judge(table: TableOdds, limit: Fraction) -> Standing {
-  claim result.odds == table
-  claim result.keeps_limit == never_breaks(table, limit)
-
-  // The turbine is credited with what the worst pattern gives it.
-  claim every outlook in table.outlooks { at_most(result.least_turbine, outlook.yearly_turbine()) }
-  claim any outlook in table.outlooks { result.least_turbine == outlook.yearly_turbine() }
-
-  // So is the income, though its worst pattern may be another one.
-  claim every outlook in table.outlooks {
-    if outlook.yearly_income() is some(income) {
-      result.least_income is some(least) and at_most(least, income)
-    }
-  }
-
-  claim any outlook in table.outlooks { result.least_income == outlook.yearly_income() }
-
-  // The shortage and the spill are the worst of any pattern too.
-  claim has_worst_shortage(result)
-  claim every outlook in table.outlooks { at_most(outlook.yearly_spill(), result.most_spill) }
-  claim any outlook in table.outlooks { result.most_spill == outlook.yearly_spill() }
-
-  shortages = table.outlooks.flat_map(outlook => outlook.seasons.map(season => season.shortage))
-  worst_shortage = fraction.greatest(shortages)
-
-  // No season of any pattern is left out.
-  prove every outlook in table.outlooks {
-    every season in outlook.seasons { shortages.has(season.shortage) }
-  }
-
-  // The worst is one of them.
-  prove any outlook in table.outlooks {
-    outlook.seasons.map(season => season.shortage).has(worst_shortage)
-  }
-
-  incomes = table.outlooks.filter_map(outlook => outlook.yearly_income())
-  Standing {
-    odds: table,
-    keeps_limit: table.outlooks.all(outlook => {
-      outlook.seasons.all(season => season.shortage.is_at_most(limit))
-    }),
-    worst_shortage,
-    least_income: if incomes.is_empty() { none } else { fraction.least(incomes) },
-    least_turbine: fraction.least(table.outlooks.map(outlook => outlook.yearly_turbine())),
-    most_spill: fraction.greatest(table.outlooks.map(outlook => outlook.yearly_spill())),
-  }
 }
 
 // Tables that keep the limit come first, by their income or else their turbine water, and the

@@ -1,8 +1,6 @@
 import random
 import tasks
-import ./chain { Chain, Stage }
-import ./odds { Outlook, SeasonOdds }
-import ./patterns { Pattern }
+import ./made_up { Figures, Halves, all_figures, made_up_table }
 import ./samples { plan_of }
 
 // The tables' names in order, and then the recommendation. The limit is 25%.
@@ -130,33 +128,6 @@ test "the gain is between the two tables' worst patterns" {
     == "wobbly uneven -> {recommended}"
 }
 
-// Made-up odds, in halves, so that tables often tie on one count or on several.
-type Halves = Int where 0 <= it <= 2
-data Figures { shortage: Halves, turbine: Halves, spill: Halves, income: Halves }
-
-// A table with a pattern for each of these, whose year has one season.
-fn made_up_table(name: Str, figures: [Figures], has_prices: Bool) -> TableOdds {
-  unused = Fraction(0, 1)
-  outlooks = figures.map(each_pattern => Outlook {
-    pattern: Pattern { levels: [0], period: 1, certain_starts: [0], possible_starts: [] },
-    weights: [],
-    seasons: [
-      SeasonOdds {
-        shortage: Fraction(each_pattern.shortage, 2),
-        fields_short: unused,
-        empty: unused,
-        spill: unused,
-        mean_turbine: Fraction(each_pattern.turbine, 2),
-        mean_spill: Fraction(each_pattern.spill, 2),
-        mean_income: if has_prices { Fraction(each_pattern.income, 2) } else { none },
-      },
-    ],
-  })
-
-  stage = Stage { capacity: 0, irrigation: 0, inflows: [0], releases: [0] }
-  TableOdds { name, chain: Chain { capacity: 0, stages: [stage] }, outlooks, slow_starts: [] }
-}
-
 // The tables' positions in the plan, best first, under a limit of `limit` halves.
 fn order_of(tables: [List<Figures>], limit: Halves, has_prices: Bool) -> List<Text> {
   made_up =
@@ -182,12 +153,6 @@ fn expect_notes_order(tables: [List<Figures>], limit: Halves, has_prices: Bool) 
     == positions
       .sorted_by(index => sort_key(tables[index], limit, has_prices))
       .map(index => "{index}")
-}
-
-fn all_figures() -> List<Figures> {
-  List.filled_by(81, n => {
-    Figures { shortage: n % 3, turbine: n / 3 % 3, spill: n / 9 % 3, income: n / 27 }
-  })
 }
 
 test "any two tables are put in the order that NOTES.md gives" {
@@ -224,18 +189,6 @@ test "of any two tables, the one in use stays just if it keeps the limit and is 
 
       in_use = InUse { name: "own", margin: Fraction(margin, 2) }
       expect recommend(rank(tables, Fraction(1, 2)), in_use) == expected
-    }
-  }
-}
-
-test "each figure is the worst of any pattern, whichever comes first" {
-  for first in all_figures() {
-    for second in all_figures() {
-      standing = judge(made_up_table("t", [first, second], true), Fraction(1, 2))
-      expect standing.worst_shortage == Fraction(max(first.shortage, second.shortage), 2)
-      expect standing.least_income == Fraction(min(first.income, second.income), 2)
-      expect standing.least_turbine == Fraction(min(first.turbine, second.turbine), 2)
-      expect standing.most_spill == Fraction(max(first.spill, second.spill), 2)
     }
   }
 }

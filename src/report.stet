@@ -4,8 +4,9 @@ import ./fraction { Fraction }
 import ./odds { Outlook }
 import ./patterns { Pattern }
 import ./plan { InUse, Plan, Season }
-import ./ranking { Ranking, Standing }
+import ./ranking { Ranking }
 import ./slowness { years_allowed }
+import ./standing { Standing }
 
 pub data Style { is_exact: Bool, shows_levels: Bool }
 
