@@ -115,6 +115,14 @@ pub fn Stage.advance(self, weights: [Nat]) -> List<Nat> {
 
 pub spec fn total(weights: [Nat]) -> Int { weights.sum(weight => weight.value()) }
 
+pub fn sum_weights(weights: [Nat]) -> Nat {
+  claim result.value() == total(weights)
+
+  var whole = Nat.zero()
+  for weight in weights { whole = whole.add(weight) }
+  whole
+}
+
 pub spec fn values(weights: [Nat]) -> [Int] { weights.map(weight => weight.value()) }
 
 // The level that a season ends at, in terms of the plan's numbers alone.

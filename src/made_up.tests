@@ -1,8 +1,9 @@
 // Made-up odds, for the tests of judging, ordering and advice.
 import ./chain { Chain, Stage }
 import ./fraction { Fraction }
-import ./odds { Outlook, SeasonOdds, TableOdds }
+import ./odds { Outlook, TableOdds }
 import ./patterns { Pattern }
+import ./season_odds { SeasonOdds }
 
 // The figures are in halves, so that tables often tie on one count or on several.
 pub type Halves = Int where 0 <= it <= 2

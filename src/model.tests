@@ -4,6 +4,7 @@ import ./fraction { Fraction }
 import ./odds
 import ./plan { Plan }
 import ./samples { DeepPlan, SmallPlan, plan_of }
+import ./season_odds { SeasonOdds }
 
 // One table of a plan. It has a release for each season and level, and doesn't use the bands.
 data Model { plan: Plan, releases: List<List<Int>> }
@@ -244,7 +245,7 @@ fn expect_same_odds(table: odds.TableOdds, model: Model) {
   }
 }
 
-fn expect_same_means(season: odds.SeasonOdds, means: Readings) {
+fn expect_same_means(season: SeasonOdds, means: Readings) {
   expect is_close(float(season.shortage), means.shortage)
   expect is_close(float(season.fields_short), means.fields_short)
   expect is_close(float(season.village_short else Fraction(0, 1)), means.village_short)

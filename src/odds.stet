@@ -1,16 +1,16 @@
-// The long-run odds of one table, season by season.
+// The long-run odds of one table, with an outlook for each of its patterns.
 part proofs/odds
 
-import big { Integer, Nat }
-import ./chain { Chain, Stage, Weights, are_in_proportion, total, values }
-import ./fraction { Fraction, at_most, nat }
+import big { Nat }
+import ./chain { Chain, Weights, are_in_proportion, sum_weights, values }
+import ./fraction { Fraction }
 import ./patterns { Pattern }
 import ./plan { Plan, ReleaseTable }
 import ./routes { leads_to }
+import ./season_odds { SeasonOdds }
 import ./settle
 import ./slowness
 import ./uniqueness
-import ./water { Units }
 
 // A table has one outlook for each pattern that it can settle into.
 pub data TableOdds {
@@ -24,17 +24,6 @@ pub data TableOdds {
 // would take many times the memory, so `level_chances` works them out when they're wanted.
 pub data Outlook { pattern: Pattern, weights: List<Nat>, seasons: List<SeasonOdds> }
   where seasons.size > 0
-
-pub data SeasonOdds {
-  shortage: Fraction,
-  fields_short: Fraction,
-  village_short: Fraction? = none,  // if the season has a need
-  empty: Fraction,
-  spill: Fraction,
-  mean_turbine: Fraction,
-  mean_spill: Fraction,
-  mean_income: Fraction? = none,  // if the season has a price
-}
 
 // All that's claimed of a table's odds, in terms of the plan itself.
 pub spec fn TableOdds.are_odds_of(self, plan: Plan, table: ReleaseTable) -> Bool {
@@ -61,10 +50,6 @@ pub spec fn TableOdds.counts_needs_and_prices(self, plan: Plan) -> Bool {
         and season.counts_village()
     }
   }
-}
-
-spec fn SeasonOdds.counts_village(self) -> Bool {
-  if @village_short is some(chance) { at_most(chance, @shortage) }
 }
 
 // There are several outlooks if the long run depends on the starting level, and only then. And the
@@ -113,30 +98,6 @@ spec fn Outlook.is_for(self, chain: Chain) -> Bool {
 
 spec fn Outlook.start_weights(self) -> [Int] { values(@weights) }
 
-// Whether these are the stage's odds, when its starting levels have these weights.
-spec fn SeasonOdds.is_for(self, stage: Stage, weights: [Int]) -> Bool {
-  weights.size == stage.capacity + 1
-    and is_mean(@shortage, stage, weights, :shortage)
-    and is_mean(@fields_short, stage, weights, :fields_short)
-    and (@village_short is none) == (stage.need is none)
-    and (if @village_short is some(chance) { is_mean(chance, stage, weights, :village_short) })
-    and @counts_village()
-    and is_mean(@empty, stage, weights, :empty)
-    and is_mean(@spill, stage, weights, :spill)
-    and is_mean(@mean_turbine, stage, weights, :turbine_units)
-    and is_mean(@mean_spill, stage, weights, :spilled_units)
-    and (@mean_income is none) == (stage.tariff is none)
-    and (if @mean_income is some(income) { is_mean(income, stage, weights, :income) })
-}
-
-spec fn is_mean(figure: Fraction, stage: Stage, weights: [Int], measure: Measure) -> Bool {
-  require weights.size == stage.capacity + 1
-
-  scale = if measure is :income { 100 } else { 1 }
-  figure.numerator.value() == weighted_readings(stage, weights, weights.size, measure)
-    and figure.denominator.value() == weights.sum() * stage.inflows.size * scale
-}
-
 pub fn assess(plan: Plan, table: ReleaseTable) -> TableOdds {
   claim result.are_odds_of(plan, table)
   claim result.counts_needs_and_prices(plan)
@@ -160,7 +121,7 @@ fn outlook(chain: Chain, pattern: Pattern) -> Outlook {
   for done, stage in chain.stages {
     invariant seasons.size == done and values(weights) == chain.after(start, done)
 
-    seasons.push(season_odds(stage, weights))
+    seasons.push(SeasonOdds(stage, weights))
     weights = stage.advance(weights)
   }
 
@@ -195,116 +156,8 @@ spec fn are_shares_of(chances: [Fraction], weights: [Int]) -> Bool {
 fn shares(weights: [Nat]) -> List<Fraction> {
   claim are_shares_of(result, values(weights))
 
-  whole = sum(weights)
+  whole = sum_weights(weights)
   weights.map(weight => Fraction { numerator: weight, denominator: whole })
-}
-
-fn season_odds(stage: Stage, weights: [Nat]) -> SeasonOdds {
-  require weights.size == stage.capacity + 1
-  claim result.is_for(stage, values(weights))
-
-  proof village_short_is_shortage(stage, values(weights), weights.size)
-  SeasonOdds {
-    shortage: mean(stage, weights, :shortage),
-    fields_short: mean(stage, weights, :fields_short),
-    village_short: stage.need.map(_ => mean(stage, weights, :village_short)),
-    empty: mean(stage, weights, :empty),
-    spill: mean(stage, weights, :spill),
-    mean_turbine: mean(stage, weights, :turbine_units),
-    mean_spill: mean(stage, weights, :spilled_units),
-    mean_income: stage.tariff.map(_ => mean(stage, weights, :income)),
-  }
-}
-
-// Something that can be read off one season. An event reads 1 or 0, so its mean is its chance.
-type Measure =
-  | shortage
-  | fields_short
-  | village_short
-  | empty
-  | spill
-  | turbine_units
-  | spilled_units
-  | income  // which is read in hundredths
-
-fn reading(stage: Stage, level: Int, inflow: Units, measure: Measure) -> i128 {
-  require 0 <= level <= stage.capacity
-  claim result == expected_reading(stage, level, inflow, measure) and result >= 0
-
-  demand = stage.demand(level)
-  flow = stage.flow(level, inflow)
-  need = stage.need else 0
-  are_fields_short = flow.irrigation < demand.irrigation
-  is_village_short = flow.turbine < need
-  match measure {
-    :shortage => Int(are_fields_short or is_village_short or flow.turbine < demand.turbine)
-    :fields_short => Int(are_fields_short)
-    :village_short => Int(is_village_short)
-    :empty => Int(flow.end_level == 0)
-    :spill => Int(flow.spill > 0)
-    :turbine_units => flow.turbine
-    :spilled_units => flow.spill
-    :income => stage.tariff?.income(flow.turbine, need) else 0
-  }
-}
-
-// The same, in terms of the plan's numbers alone.
-spec fn expected_reading(stage: Stage, level: Int, inflow: Int, measure: Measure) -> Int {
-  require 0 <= level <= stage.capacity
-
-  after_fields = level + inflow - stage.irrigation
-  after_turbine = after_fields - stage.releases[level]
-  turbine = min(max(after_fields, 0), stage.releases[level])
-
-  // Either the water ran out, or the table asked for too little.
-  need = stage.need else 0
-  misses_need = need > 0 and (after_fields < need or stage.releases[level] < need)
-  match measure {
-    :shortage => Int(after_turbine < 0 or misses_need)
-    :fields_short => Int(after_fields < 0)
-    :village_short => Int(misses_need)
-    :empty => Int(after_turbine <= 0 or stage.capacity == 0)
-    :spill => Int(after_turbine > stage.capacity)
-    :turbine_units => turbine
-    :spilled_units => max(after_turbine - stage.capacity, 0)
-    :income => if stage.tariff is some(tariff) { tariff.expected_income(turbine, need) } else { 0 }
-  }
-}
-
-// The mean reading over the season's inflows, when its starting levels have these weights.
-fn mean(stage: Stage, weights: [Nat], measure: Measure) -> Fraction {
-  require weights.size == stage.capacity + 1
-  claim is_mean(result, stage, values(weights), measure)
-
-  var numerator = Nat.zero()
-  for level, weight in weights {
-    invariant numerator.value() == weighted_readings(stage, values(weights), level, measure)
-
-    readings = stage.inflows.sum(inflow => reading(stage, level, inflow, measure))
-    prove readings == stage.inflows.sum(inflow => expected_reading(stage, level, inflow, measure))
-    numerator = numerator.add(weight.mul(Integer.from_i128(readings).magnitude))
-  }
-
-  scale = if measure is :income { 100 } else { 1 }
-  Fraction { numerator, denominator: sum(weights).mul(nat(stage.inflows.size * scale)) }
-}
-
-// The weighted sum of the readings from the first `level_count` levels.
-spec fn weighted_readings(stage: Stage, weights: [Int], level_count: Int, measure: Measure) -> Int {
-  require 0 <= level_count <= weights.size, weights.size == stage.capacity + 1
-
-  if level_count == 0 { return 0 }
-  level = level_count - 1
-  readings = stage.inflows.sum(inflow => expected_reading(stage, level, inflow, measure))
-  weighted_readings(stage, weights, level, measure) + weights[level] * readings
-}
-
-fn sum(weights: [Nat]) -> Nat {
-  claim result.value() == total(weights)
-
-  var whole = Nat.zero()
-  for weight in weights { whole = whole.add(weight) }
-  whole
 }
 
 pub fn Outlook.yearly_turbine(self) -> Fraction {

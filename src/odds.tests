@@ -1,3 +1,4 @@
+import ./fraction { nat }
 import ./samples { SmallPlan, plan_of }
 import ./water
 

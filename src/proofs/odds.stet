@@ -1,5 +1,4 @@
-// Why the outlooks are all the ways that the levels can settle, and why the limit covers the
-// village.
+// Why the outlooks are all the ways that the levels can settle.
 part of odds
 
 proof fn no_outlook_is_missed(chain: Chain, found: TableOdds) {
@@ -106,13 +105,4 @@ proof fn multiples_are_in_proportion(own: [Int], home: Int, a: [Int], b: [Int]) 
     prove (a[i] * own[home]) * (b[j] * own[home]) == (own[i] * a[home]) * (own[j] * b[home])
     prove (b[i] * own[home]) * (a[j] * own[home]) == (own[i] * b[home]) * (own[j] * a[home])
   }
-}
-
-proof fn village_short_is_shortage(stage: Stage, weights: [Int], level_count: Int) {
-  require 0 <= level_count <= weights.size, weights.size == stage.capacity + 1
-  require every weight in weights { weight >= 0 }
-  claim weighted_readings(stage, weights, level_count, :village_short)
-    <= weighted_readings(stage, weights, level_count, :shortage)
-
-  if level_count > 0 { village_short_is_shortage(stage, weights, level_count - 1) }
 }
