@@ -2,6 +2,7 @@
 import big { Integer, Nat }
 import ./chain { Stage, sum_weights, values }
 import ./fraction { Fraction, at_most, nat }
+import ./tariff { income_scale }
 import ./water { Units }
 
 pub data SeasonOdds {
@@ -52,16 +53,18 @@ pub fn SeasonOdds.new(stage: Stage, weights: [Nat]) -> SeasonOdds {
   }
 }
 
-// Something that can be read off one season. An event reads 1 or 0, so its mean is its chance.
-type Measure =
-  | shortage
-  | fields_short
-  | village_short
-  | empty
-  | spill
-  | turbine_units
-  | spilled_units
-  | income  // which is read in hundredths
+// Something that can be read off one season. An event reads 1 or 0, so its mean is its chance. A
+// reading is the true value times `scale`, so that it's a whole number.
+table Measure   | scale: Int {
+  shortage      | 1
+  fields_short  | 1
+  village_short | 1
+  empty         | 1
+  spill         | 1
+  turbine_units | 1
+  spilled_units | 1
+  income        | income_scale
+}
 
 fn reading(stage: Stage, level: Int, inflow: Units, measure: Measure) -> i128 {
   require 0 <= level <= stage.capacity
@@ -121,10 +124,11 @@ fn mean(stage: Stage, weights: [Nat], measure: Measure) -> Fraction {
     numerator = numerator.add(weight.mul(Integer.from_i128(readings).magnitude))
   }
 
-  scale = if measure is :income { 100 } else { 1 }
-  Fraction { numerator, denominator: sum_weights(weights).mul(nat(stage.inflows.size * scale)) }
+  denominator = sum_weights(weights).mul(nat(stage.inflows.size * measure.scale))
+  Fraction { numerator, denominator }
 }
 
+// This has its own scale for income's hundredths, so that a slip in `Measure` fails the proof.
 spec fn is_mean(figure: Fraction, stage: Stage, weights: [Int], measure: Measure) -> Bool {
   require weights.size == stage.capacity + 1
 

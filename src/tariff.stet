@@ -17,7 +17,10 @@ pub fn parse_price(word: Str) -> Price? {
   Price.of(try Money.read(word))
 }
 
-// The income from this much turbine water, in hundredths.
+// A price has two places, so income is counted in hundredths, to keep it whole.
+pub const income_scale = 100
+
+// The income from this much turbine water, times `income_scale`.
 pub fn Tariff.income(self, turbine: Units, need: Units) -> i128 {
   claim result == @expected_income(turbine, need) and result >= 0
 
