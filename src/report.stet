@@ -1,10 +1,11 @@
 // Writes the report for the committee.
-import unicode { Align }
 import ./fraction { Fraction }
-import ./odds { Outlook }
+import ./grid { Column }
+import ./odds { Outlook, TableOdds }
 import ./patterns { Pattern }
 import ./plan { InUse, Plan, Season }
 import ./ranking { Ranking }
+import ./season_odds { SeasonOdds }
 import ./slowness { years_allowed }
 import ./standing { Standing }
 
@@ -16,6 +17,14 @@ fn Style.chance(self, value: Fraction) -> Text {
 
 fn Style.amount(self, value: Fraction) -> Text {
   if @is_exact { value.exact_text() } else { value.decimal_text() }
+}
+
+fn Style.chances(self, heading: Str, values: [Fraction]) -> Column {
+  grid.right(heading, values.map(value => @chance(value)))
+}
+
+fn Style.amounts(self, heading: Str, values: [Fraction]) -> Column {
+  grid.right(heading, values.map(value => @amount(value)))
 }
 
 // How the section on a table with several patterns has to begin.
@@ -43,7 +52,7 @@ pub fn text(plan: Plan, ranked: Ranking, style: Style) -> Text {
 
   var sections: List<Text> = [introduction(plan, style)]
   for standing in ranked.standings { sections.push(table_section(plan, standing, style)) }
-  sections.push(ranking_section(plan, ranked, style))
+  sections.push(ranking_section(ranked.standings, style))
   sections.push(conclusion(plan, ranked))
   prove every index, standing in ranked.standings {
     if standing.odds.outlooks.size > 1 { sections.join("\n").contains(warning(standing.odds.name)) }
@@ -134,7 +143,7 @@ fn table_section(plan: Plan, standing: Standing, style: Style) -> Text {
       section.add("  These odds are averages over the cycle.\n")
     }
 
-    section.add(season_grid(plan, outlook, style))
+    section.add(season_grid(plan, outlook.seasons, style))
     if style.shows_levels {
       section.add(level_grid(plan, standing.odds.level_chances(outlook), style))
     }
@@ -161,64 +170,63 @@ fn levels_text(levels: [Int]) -> Text {
   "{if levels.size == 1 { "level" } else { "levels" }} {runs.join(", ")}"
 }
 
-fn season_grid(plan: Plan, outlook: Outlook, style: Style) -> Text {
-  var header: List<Text> = ["Season", "Shortage", "Fields short"]
-  if plan.has_needs() { header.push("Village short") }
-  header.append(["Empty", "Spill", "Turbine", "Spilled"])
-  if plan.has_prices() { header.push("Income") }
+// Without needs or prices, no season has their figures, so the grid leaves those columns out.
+fn season_grid(plan: Plan, seasons: [SeasonOdds], style: Style) -> Text {
+  grid.text([
+    grid.left("Season", plan.seasons.map(season => season.name)),
+    style.chances("Shortage", seasons.map(season => season.shortage)),
+    style.chances("Fields short", seasons.map(season => season.fields_short)),
+    style.chances("Village short", seasons.filter_map(season => season.village_short)),
+    style.chances("Empty", seasons.map(season => season.empty)),
+    style.chances("Spill", seasons.map(season => season.spill)),
+    style.amounts("Turbine", seasons.map(season => season.mean_turbine)),
+    style.amounts("Spilled", seasons.map(season => season.mean_spill)),
+    style.amounts("Income", seasons.filter_map(season => season.mean_income)),
+    grid.left("", seasons.map(season => season_note(season, plan.shortage_limit))),
+  ])
+}
 
-  var rows: List<List<Text>> = [header]
-  for index, season in outlook.seasons {
-    var row: List<Text> = [plan.seasons[index].name]
-    for chance in [season.shortage, season.fields_short] { row.push(style.chance(chance)) }
-    if season.village_short is some(chance) { row.push(style.chance(chance)) }
-    for chance in [season.empty, season.spill] { row.push(style.chance(chance)) }
-    for amount in [season.mean_turbine, season.mean_spill] { row.push(style.amount(amount)) }
-    if season.mean_income is some(income) { row.push(style.amount(income)) }
-    if not season.shortage.is_at_most(plan.shortage_limit) { row.push("over the limit") }
-    rows.push(row)
-  }
-
-  grid(rows, [Align.left] + List.filled(header.size - 1, Align.right))
+fn season_note(season: SeasonOdds, limit: Fraction) -> Text {
+  if season.shortage.is_at_most(limit) { "" } else { "over the limit" }
 }
 
 // Leaves out the levels at which no season starts.
 fn level_grid(plan: Plan, by_season: [List<Fraction>], style: Style) -> Text {
-  var header: List<Text> = ["Level"]
-  for season in plan.seasons { header.push(season.name) }
+  levels = List.filled_by(plan.capacity + 1, level => level).filter(level => {
+    by_season.any(chances => not chances[level].numerator.is_zero())
+  })
 
-  var rows: List<List<Text>> = [header]
-  for level in 0..=plan.capacity {
-    if by_season.all(chances => chances[level].numerator.is_zero()) { continue }
-    var row: List<Text> = ["{level}"]
-    for chances in by_season { row.push(style.chance(chances[level])) }
-    rows.push(row)
+  var columns: List<Column> = [grid.right("Level", levels.map(level => "{level}"))]
+  for index, chances in by_season {
+    cells = levels.map(level => style.chance(chances[level]))
+    columns.push(grid.right(plan.seasons[index].name, cells))
   }
 
-  "\n  The chance that each season starts at each level:\n"
-    + grid(rows, List.filled(plan.seasons.size + 1, Align.right))
+  "\n  The chance that each season starts at each level:\n" + grid.text(columns)
 }
 
-fn ranking_section(plan: Plan, ranked: Ranking, style: Style) -> Text {
-  var figures: List<Text> = ["Worst shortage"]
-  if plan.has_prices() { figures.push("Income a year") }
-  figures.append(["Turbine a year", "Spilled a year"])
+fn ranking_section(standings: [Standing], style: Style) -> Text {
+  "Ranking\n" + grid.text([
+    grid.right("#", List.filled_by(standings.size, index => "{index + 1}")),
+    grid.left("Table", standings.map(standing => standing.odds.name)),
+    style.chances("Worst shortage", standings.map(standing => standing.worst_shortage)),
+    style.amounts("Income a year", standings.filter_map(standing => standing.least_income)),
+    style.amounts("Turbine a year", standings.map(standing => standing.least_turbine)),
+    style.amounts("Spilled a year", standings.map(standing => standing.most_spill)),
+    grid.left("Limit", standings.map(standing => verdict(standing))),
+    grid.left("", standings.map(standing => ranking_note(standing.odds))),
+  ])
+}
 
-  var rows: List<List<Text>> = [["#", "Table"] + figures + ["Limit"]]
-  for index, standing in ranked.standings {
-    var row: List<Text> = ["{index + 1}", standing.odds.name, style.chance(standing.worst_shortage)]
-    if standing.least_income is some(income) { row.push(style.amount(income)) }
-    for amount in [standing.least_turbine, standing.most_spill] { row.push(style.amount(amount)) }
-    row.push(if standing.keeps_limit { "kept" } else { "broken" })
+fn verdict(standing: Standing) -> Text {
+  if standing.keeps_limit { "kept" } else { "broken" }
+}
 
-    var notes = List<Text>()
-    if standing.odds.outlooks.size > 1 { notes.push("depends on the starting level (worst shown)") }
-    if not standing.odds.slow_starts.is_empty() { notes.push("slow to settle") }
-    if not notes.is_empty() { row.push(notes.join(", and ")) }
-    rows.push(row)
-  }
-
-  "Ranking\n" + grid(rows, [Align.right, :left] + List.filled(figures.size, Align.right))
+fn ranking_note(table: TableOdds) -> Text {
+  var notes = List<Text>()
+  if table.outlooks.size > 1 { notes.push("depends on the starting level (worst shown)") }
+  if not table.slow_starts.is_empty() { notes.push("slow to settle") }
+  notes.join(", and ")
 }
 
 fn conclusion(plan: Plan, ranked: Ranking) -> Text {
@@ -229,10 +237,6 @@ fn conclusion(plan: Plan, ranked: Ranking) -> Text {
   in_use = plan.in_use else return "Recommended: {name}\n"
   if name == in_use.name { return "Recommended: {name} (a change isn't worth it)\n" }
   "Recommended: {name} (in place of {in_use.name})\n"
-}
-
-fn grid(rows: [List<Text>], alignments: [Align]) -> Text {
-  unicode.format_table(rows, alignments).lines().map(line => "  {line}\n").join("")
 }
 
 expect levels_text([4]) == "level 4"

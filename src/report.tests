@@ -1,7 +1,6 @@
 // Reads each table's section back, and compares it with the odds. The tests in command/ have the
 // exact layout.
 import ./model
-import ./odds { TableOdds }
 import ./samples { DeepPlan, SmallPlan, plan_of }
 
 // The levels in a text such as "levels 0-2, 4."
