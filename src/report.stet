@@ -1,7 +1,7 @@
 // Writes the report for the committee.
 import ./fraction { Fraction }
 import ./grid { Column }
-import ./odds { Outlook, TableOdds }
+import ./odds { TableOdds }
 import ./patterns { Pattern }
 import ./plan { InUse, Plan, Season }
 import ./ranking { Ranking }
@@ -51,7 +51,7 @@ pub fn text(plan: Plan, ranked: Ranking, style: Style) -> Text {
   claim result.bytes.ends_with(last_line(ranked.recommended, plan.in_use))
 
   var sections: List<Text> = [introduction(plan, style)]
-  for standing in ranked.standings { sections.push(table_section(plan, standing, style)) }
+  for standing in ranked.standings { sections.push(table_section(plan, standing.odds, style)) }
   sections.push(ranking_section(ranked.standings, style))
   sections.push(conclusion(plan, ranked))
   prove every index, standing in ranked.standings {
@@ -113,43 +113,51 @@ fn years_text(seasons: [Season]) -> Text {
   seasons.map(season => "{season.inflows.size} in {season.name}").join(", ")
 }
 
-fn table_section(plan: Plan, standing: Standing, style: Style) -> Text {
-  claim if standing.odds.outlooks.size > 1 { result.bytes.starts_with(warning(standing.odds.name)) }
+fn table_section(plan: Plan, table: TableOdds, style: Style) -> Text {
+  claim if table.outlooks.size > 1 { result.bytes.starts_with(warning(table.name)) }
 
-  outlooks = standing.odds.outlooks
-  var section = "Table {standing.odds.name}\n"
-  if outlooks.size > 1 {
-    section.add("  The long-run pattern depends on the starting level. ")
-    section.add("There are {outlooks.size} patterns.\n")
-  }
-
-  if not standing.odds.slow_starts.is_empty() {
-    section.add("  Slow to settle: from {levels_text(standing.odds.slow_starts)}, ")
-    section.add("it will probably take over {years_allowed} years.\n")
-  }
-
-  for index, outlook in outlooks {
-    pattern = outlook.pattern
-    if outlooks.size > 1 {
-      section.add("\n  Pattern {index + 1} is reached {starts_text(pattern)}.\n")
-      section.add("  Years come to start at {levels_text(pattern.levels)}.\n")
-    } else {
-      section.add("  From any level, years come to start at {levels_text(pattern.levels)}.\n")
-    }
-
-    if pattern.period > 1 {
-      section.add("  The level follows a {pattern.period}-year cycle, ")
-      section.add("whose timing depends on the starting level.\n")
-      section.add("  These odds are averages over the cycle.\n")
-    }
-
+  var section = table_heading(table)
+  for index, outlook in table.outlooks {
+    section.add(pattern_heading(outlook.pattern, index + 1, table.outlooks.size))
+    section.add(cycle_note(outlook.pattern))
     section.add(season_grid(plan, outlook.seasons, style))
     if style.shows_levels {
-      section.add(level_grid(plan, standing.odds.level_chances(outlook), style))
+      section.add(level_grid(plan, table.level_chances(outlook), style))
     }
   }
 
   section
+}
+
+// The table's name, and any warnings about it.
+fn table_heading(table: TableOdds) -> Text {
+  var heading = "Table {table.name}\n"
+  if table.outlooks.size > 1 {
+    heading.add("  The long-run pattern depends on the starting level. ")
+    heading.add("There are {table.outlooks.size} patterns.\n")
+  }
+
+  if not table.slow_starts.is_empty() {
+    heading.add("  Slow to settle: from {levels_text(table.slow_starts)}, ")
+    heading.add("it will probably take over {years_allowed} years.\n")
+  }
+
+  heading
+}
+
+fn pattern_heading(pattern: Pattern, number: Int, pattern_count: Int) -> Text {
+  levels = levels_text(pattern.levels)
+  if pattern_count == 1 {
+    return "  From any level, years come to start at {levels}.\n"
+  }
+
+  "\n  Pattern {number} is reached {starts_text(pattern)}.\n  Years come to start at {levels}.\n"
+}
+
+fn cycle_note(pattern: Pattern) -> Text {
+  if pattern.period <= 1 { return "" }
+  "  The level follows a {pattern.period}-year cycle, whose timing depends on the starting level.\n"
+    + "  These odds are averages over the cycle.\n"
 }
 
 fn starts_text(pattern: Pattern) -> Text {

@@ -1,6 +1,7 @@
 // Reads each table's section back, and compares it with the odds. The tests in command/ have the
 // exact layout.
 import ./model
+import ./odds { Outlook }
 import ./samples { DeepPlan, SmallPlan, plan_of }
 
 // The levels in a text such as "levels 0-2, 4."
@@ -54,7 +55,7 @@ fn expect_outlook(section: Str, plan: Plan, table: TableOdds, outlook: Outlook) 
 
 fn expect_sections(plan: Plan) {
   for standing in ranking.rank_plan(plan).standings {
-    section = table_section(plan, standing, Style { is_exact: true, shows_levels: true })
+    section = table_section(plan, standing.odds, Style { is_exact: true, shows_levels: true })
     outlooks = standing.odds.outlooks
     if outlooks.size == 1 {
       expect section.contains("From any level")
