@@ -213,7 +213,7 @@ pub fn Chain.advance(self, weights: [Nat]) -> List<Nat> {
 }
 
 // How many ways a year's inflows can fall, which is what a year multiplies the total weight by.
-pub fn Chain.year_count(self) -> Nat {
+pub fn Chain.ways_in_year(self) -> Nat {
   claim result.value() == @ways(@stages.size)
 
   var count = fraction.nat(1)

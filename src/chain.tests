@@ -9,7 +9,7 @@ test "a year chains its seasons in order" {
     """)
 
   // From 0, the wet season ends at 1, 2 or 2, and from either the dry one ends at 0 or 1.
-  expect chain.year_count() == fraction.nat(6)
+  expect chain.ways_in_year() == fraction.nat(6)
   expect "{chain.stages[0].advance([1, 0, 0].map(n => fraction.nat(n)))}" == "[0, 1, 2]"
   expect "{chain.year_from(0)}" == "[3, 3, 0]"
 }
@@ -35,7 +35,7 @@ test "a year's weights count every way that its inflows can fall" (small: SmallP
       })
     }
 
-    expect chain.year_count() == fraction.nat(levels.size)
+    expect chain.ways_in_year() == fraction.nat(levels.size)
     for end, weight in chain.year_from(start) {
       expect weight == fraction.nat(levels.count(level => level == end))
     }

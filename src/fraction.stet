@@ -162,15 +162,15 @@ pub fn Fraction.percent_text(self) -> Text {
   }
 }
 
-// Reads a chance from 0 to 1 that's written as "5%", "2.5%" or "1/20".
-pub fn parse_chance(text: Str) -> Fraction? {
-  chance = try if text.strip_suffix("%") is some(number) {
+// Reads a chance or a share, from 0 to 1, that's written as "5%", "2.5%" or "1/20".
+pub fn parse_proportion(text: Str) -> Fraction? {
+  proportion = try if text.strip_suffix("%") is some(number) {
     parse_percent(number)
   } else {
     parse_ratio(text)
   }
 
-  if chance.is_at_most(Fraction(1, 1)) { chance } else { none }
+  if proportion.is_at_most(Fraction(1, 1)) { proportion } else { none }
 }
 
 fn parse_percent(number: Str) -> Fraction? {

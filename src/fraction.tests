@@ -18,7 +18,7 @@ test "a percentage is never rounded to impossible or to certain" {
   expect Fraction(9, 9).percent_text() == "100%"
 }
 
-test "a chance is read exactly" {
+test "a proportion is read exactly" {
   (text, exact) = each(
     ("5%", "1/20"),
     ("2.50%", "1/40"),
@@ -27,12 +27,12 @@ test "a chance is read exactly" {
     ("2/6", "1/3"),
     ("0.0000000000000000000001%", "1/1000000000000000000000000"),
   )
-  expect parse_chance(text).map(chance => chance.exact_text()) == exact
+  expect parse_proportion(text).map(value => value.exact_text()) == exact
 }
 
-test "what isn't plainly a chance is refused" {
+test "what isn't plainly a proportion is refused" {
   text = each("", "%", ".%", "5", "0.05", "-1%", "100.01%", "1.2.3%", "1/0", "0/0", "3/2", "1/")
-  expect parse_chance(text) is none
+  expect parse_proportion(text) is none
 }
 
 test "the least and the greatest are found by value" {

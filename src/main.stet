@@ -39,25 +39,31 @@ fn read_plan(file: cli.FileOrDash) -> Plan {
   }
 }
 
+// The usual cause of a huge plan is a unit that's too small, such as the liter.
+const size_advice = "try a larger unit of water"
+
+fn check_size(plan: Plan) {
+  if not patterns.can_search(plan.capacity, plan.seasons.size) {
+    fail Failure.bad_plan("there are too many levels to work through; {size_advice}")
+  }
+}
+
 // Above either of these, a table can take minutes.
 const comfortable_capacity = 2000
 const comfortable_size = 24_000  // the capacity times the number of seasons
 
-// The usual cause of a huge plan is a unit that's too small, such as the liter.
-fn check_size(plan: Plan) {
-  advice = "try a larger unit of water"
-  if not patterns.can_search(plan.capacity, plan.seasons.size) {
-    fail Failure.bad_plan("there are too many levels to work through; {advice}")
-  }
-
+fn warn_if_large(plan: Plan) {
   if plan.capacity > comfortable_capacity or plan.capacity * plan.seasons.size > comfortable_size {
-    io.print_error("release-odds: this many levels may take a lot of time and memory; {advice}")
+    io.print_error(
+      "release-odds: this many levels may take a lot of time and memory; {size_advice}"
+    )
   }
 }
 
 fn run(options: Options) {
   plan = read_plan(options.plan)
   check_size(plan)
+  warn_if_large(plan)
   ranked = ranking.rank_plan(plan)
   style = report.Style { is_exact: options.exact, shows_levels: options.levels }
   io.with_stdout(printer => printer(report.text(plan, ranked, style))) catch e {

@@ -196,12 +196,12 @@ fn parse_capacity(line: Int, word: Str) -> Capacity {
 }
 
 fn parse_limit(line: Int, word: Str) -> Fraction {
-  fraction.parse_chance(word)
+  fraction.parse_proportion(word)
     else fail mistake(line, "'{word}' isn't a chance from 0% to 100%, such as 2.5% or 1/20")
 }
 
 fn parse_margin(line: Int, word: Str) -> Located<Fraction> {
-  share = fraction.parse_chance(word)
+  share = fraction.parse_proportion(word)
     else fail mistake(line, "'{word}' isn't a margin from 0% to 100%, such as 2.5% or 1/20")
   Located { line, value: share }
 }

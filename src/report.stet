@@ -28,7 +28,7 @@ fn Style.amounts(self, heading: Str, values: [Fraction]) -> Column {
 }
 
 // How the section on a table with several patterns has to begin.
-spec fn warning(name: Str) -> [u8] {
+spec fn patterns_warning(name: Str) -> [u8] {
   "Table ".bytes + name.bytes + "\n  The long-run pattern depends on the starting level. ".bytes
 }
 
@@ -44,7 +44,9 @@ spec fn last_line(recommended: Text?, in_use: InUse?) -> [u8] {
 pub fn text(plan: Plan, ranked: Ranking, style: Style) -> Text {
   // If a table's long-run pattern depends on the starting level, the report says so.
   claim every standing in ranked.standings {
-    if standing.odds.outlooks.size > 1 { result.bytes.contains(warning(standing.odds.name)) }
+    if standing.odds.outlooks.size > 1 {
+      result.bytes.contains(patterns_warning(standing.odds.name))
+    }
   }
 
   // The advice is the ranking's.
@@ -55,9 +57,11 @@ pub fn text(plan: Plan, ranked: Ranking, style: Style) -> Text {
   sections.push(ranking_section(ranked.standings, style))
   sections.push(conclusion(plan, ranked))
   prove every index, standing in ranked.standings {
-    if standing.odds.outlooks.size > 1 { sections.join("\n").contains(warning(standing.odds.name)) }
+    if standing.odds.outlooks.size > 1 {
+      sections.join("\n").contains(patterns_warning(standing.odds.name))
+    }
   } by {
-    joining_keeps_start(sections, index + 1, warning(standing.odds.name))
+    joining_keeps_start(sections, index + 1, patterns_warning(standing.odds.name))
   }
 
   sections.join("\n")
@@ -114,7 +118,7 @@ fn years_text(seasons: [Season]) -> Text {
 }
 
 fn table_section(plan: Plan, table: TableOdds, style: Style) -> Text {
-  claim if table.outlooks.size > 1 { result.bytes.starts_with(warning(table.name)) }
+  claim if table.outlooks.size > 1 { result.bytes.starts_with(patterns_warning(table.name)) }
 
   var section = table_heading(table)
   for index, outlook in table.outlooks {

@@ -33,21 +33,21 @@ pub fn is_settled(chain: Chain, pattern: Pattern, candidate: [Nat]) -> Bool {
   claim if result { are_weights_of(chain, pattern, values(candidate)) }
 
   if candidate.size != chain.capacity + 1 { return false }
-  year_count = chain.year_count()
+  ways_in_year = chain.ways_in_year()
   List.filled_by(candidate.size, level => level).filter(level => not candidate[level].is_zero())
       == pattern.levels
-    and chain.advance(candidate) == candidate.map(weight => weight.mul(year_count))
+    and chain.advance(candidate) == candidate.map(weight => weight.mul(ways_in_year))
 }
 
 // Says of each level but the last that a year takes as much weight from it as it brings. The last
 // level's weight is fixed at 1. Every level leads to that one, so no principal minor is 0.
 fn balance_equations(chain: Chain, levels: [Int]) -> List<List<Integer>> {
-  year_count = chain.year_count().to_integer()
+  ways_in_year = chain.ways_in_year().to_integer()
   years = parallel.map(levels, level => chain.year_from(level))
   last = levels.size - 1
   List.filled_by(last, row => {
     var equation = years.map(year => year[levels[row]].to_integer().neg())
-    equation[row] = equation[row].add(year_count)
+    equation[row] = equation[row].add(ways_in_year)
     equation[last] = equation[last].neg()
     equation
   })
