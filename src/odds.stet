@@ -104,8 +104,8 @@ pub fn assess(plan: Plan, table: ReleaseTable) -> TableOdds {
 
   chain = Chain(plan, table)
   outlooks = patterns.find(chain).map(pattern => outlook(chain, pattern))
-  goals = outlooks.flat_map(outlook => outlook.pattern.levels)
-  slow_starts = slowness.slow_starts(chain, goals)
+  settled_levels = outlooks.flat_map(outlook => outlook.pattern.levels)
+  slow_starts = slowness.slow_starts(chain, settled_levels)
   found = TableOdds { name: table.name, chain, outlooks, slow_starts }
   proof no_outlook_is_missed(found.chain, found)
   proof several_if_start_matters(found.chain, found)

@@ -1,4 +1,4 @@
-// Finds the starting levels from which a table is slow to settle. The *goals* are the levels at
+// Finds the starting levels from which a table is slow to settle. Its *settled levels* are those at
 // which years come to start, in any of its patterns.
 //
 // This works backward from the end of the last year, so one pass covers every start. The exact
@@ -13,11 +13,11 @@ import ./water { Units }
 
 pub const years_allowed = 30
 
-// Whether the chance of being at a goal, once those years have passed, is below one half.
-pub spec fn is_slow(chain: Chain, goals: [Int], start: Int) -> Bool {
+// Whether the chance of being at a settled level, once those years have passed, is below one half.
+pub spec fn is_slow(chain: Chain, settled_levels: [Int], start: Int) -> Bool {
   require 0 <= start <= chain.capacity
 
-  2 * ways_to_goal(chain, goals, 30, 0, start) < all_ways(chain, 30, 0)
+  2 * ways_to_settle(chain, settled_levels, 30, 0, start) < all_ways(chain, 30, 0)
 }
 
 // How many ways the inflows can fall in `years` years, leaving out the first one's earlier seasons.
@@ -31,35 +31,45 @@ spec fn all_ways(chain: Chain, years: Int, season: Int) -> Int {
   all_ways(chain, years, season + 1) * chain.stages[season].inflows.size
 }
 
-// How many of those end at a goal, if that season starts at `level`.
-spec fn ways_to_goal(chain: Chain, goals: [Int], years: Int, season: Int, level: Int) -> Int {
+// How many of those end at a settled level, if that season starts at `level`.
+spec fn ways_to_settle(
+  chain: Chain,
+  settled_levels: [Int],
+  years: Int,
+  season: Int,
+  level: Int,
+) -> Int {
   require years >= 0, 0 <= season <= chain.stages.size, 0 <= level <= chain.capacity
   decreases (years, chain.stages.size - season)
 
-  if years == 0 { return Int(goals.has(level)) }
-  if season == chain.stages.size { return ways_to_goal(chain, goals, years - 1, 0, level) }
+  if years == 0 { return Int(settled_levels.has(level)) }
+  if season == chain.stages.size {
+    return ways_to_settle(chain, settled_levels, years - 1, 0, level)
+  }
+
   stage = chain.stages[season]
   stage.inflows.sum(inflow => {
-    ways_to_goal(chain, goals, years, season + 1, stage.end_level(level, inflow))
+    ways_to_settle(chain, settled_levels, years, season + 1, stage.end_level(level, inflow))
   })
 }
 
 // Whether `starts` has every slow start, and no other.
-pub spec fn are_slow_starts(chain: Chain, goals: [Int], starts: [Int]) -> Bool {
-  (every start in starts { 0 <= start <= chain.capacity })
-    and every level in 0..=chain.capacity { starts.has(level) == is_slow(chain, goals, level) }
+pub spec fn are_slow_starts(chain: Chain, settled_levels: [Int], starts: [Int]) -> Bool {
+  (every start in starts { 0 <= start <= chain.capacity }) and every level in 0..=chain.capacity {
+    starts.has(level) == is_slow(chain, settled_levels, level)
+  }
 }
 
-spec fn are_verdicts(chain: Chain, goals: [Int], verdicts: [Bool]) -> Bool {
+spec fn are_verdicts(chain: Chain, settled_levels: [Int], verdicts: [Bool]) -> Bool {
   verdicts.size == chain.capacity + 1
-    and every level, verdict in verdicts { verdict == is_slow(chain, goals, level) }
+    and every level, verdict in verdicts { verdict == is_slow(chain, settled_levels, level) }
 }
 
 // Returns them in rising order.
-pub fn slow_starts(chain: Chain, goals: [Int]) -> List<Int> {
-  claim are_slow_starts(chain, goals, result)
+pub fn slow_starts(chain: Chain, settled_levels: [Int]) -> List<Int> {
+  claim are_slow_starts(chain, settled_levels, result)
 
-  verdicts = judge_by_estimate(chain, goals) else judge_by_count(chain, goals)
+  verdicts = judge_by_estimate(chain, settled_levels) else judge_by_count(chain, settled_levels)
   List.filled_by(verdicts.size, level => level).filter(level => verdicts[level])
 }
 
@@ -68,26 +78,27 @@ const certain = 1 << 60
 const half = certain / 2
 
 // For each level, whether it's slow. Returns none if the rounding leaves any in doubt.
-fn judge_by_estimate(chain: Chain, goals: [Int]) -> List<Bool>? {
-  claim if result is some(verdicts) { are_verdicts(chain, goals, verdicts) }
+fn judge_by_estimate(chain: Chain, settled_levels: [Int]) -> List<Bool>? {
+  claim if result is some(verdicts) { are_verdicts(chain, settled_levels, verdicts) }
 
-  var estimates = List.filled_by(chain.capacity + 1, level => certain * Int(goals.has(level)))
+  var estimates =
+    List.filled_by(chain.capacity + 1, level => certain * Int(settled_levels.has(level)))
   var most_lost = 0
   for years in 0..years_allowed {
-    invariant are_estimates(chain, goals, years, 0, estimates, most_lost)
+    invariant are_estimates(chain, settled_levels, years, 0, estimates, most_lost)
 
     // Another year only takes averages, so it can't bring any below one half again.
     if estimates.all(estimate => estimate >= half) {
-      proof likely_stays_likely(chain, goals, years, years_allowed, 0)
+      proof likely_stays_likely(chain, settled_levels, years, years_allowed, 0)
       return estimates.map(_ => false)
     }
 
     for season, stage in reverse chain.stages {
       // No estimate is above the exact chance, or more than `most_lost` below it.
-      invariant are_estimates(chain, goals, years + 1, season, estimates, most_lost)
+      invariant are_estimates(chain, settled_levels, years + 1, season, estimates, most_lost)
 
       before = estimates_before(stage, estimates)
-      proof season_loses_one(chain, goals, years + 1, season, before, estimates, most_lost)
+      proof season_loses_one(chain, settled_levels, years + 1, season, before, estimates, most_lost)
       estimates = before
       most_lost += 1
     }
@@ -108,17 +119,17 @@ fn estimates_before(stage: Stage, after: [Int]) -> List<Int> {
   })
 }
 
-fn judge_by_count(chain: Chain, goals: [Int]) -> List<Bool> {
-  claim are_verdicts(chain, goals, result)
+fn judge_by_count(chain: Chain, settled_levels: [Int]) -> List<Bool> {
+  claim are_verdicts(chain, settled_levels, result)
 
-  var counts = List.filled_by(chain.capacity + 1, level => nat(Int(goals.has(level))))
+  var counts = List.filled_by(chain.capacity + 1, level => nat(Int(settled_levels.has(level))))
   var whole = nat(1)
   for years in 0..years_allowed {
-    invariant are_counts(chain, goals, years, 0, values(counts))
+    invariant are_counts(chain, settled_levels, years, 0, values(counts))
 
     for season, stage in reverse chain.stages {
       invariant whole.value() == all_ways(chain, years + 1, season)
-      invariant are_counts(chain, goals, years + 1, season, values(counts))
+      invariant are_counts(chain, settled_levels, years + 1, season, values(counts))
 
       counts = parallel.filled_by(counts.size, level => count_before(stage, counts, level))
       whole = whole.mul(nat(stage.inflows.size))
