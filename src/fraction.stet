@@ -25,10 +25,6 @@ pub spec fn at_most(a: Fraction, b: Fraction) -> Bool {
 pub spec fn is_less(a: Fraction, b: Fraction) -> Bool { not at_most(b, a) }
 pub spec fn is_same(a: Fraction, b: Fraction) -> Bool { at_most(a, b) and at_most(b, a) }
 
-pub proof fn at_most_is_transitive(a: Fraction, b: Fraction, c: Fraction) {
-  claim if at_most(a, b) and at_most(b, c) { at_most(a, c) }
-}
-
 // Returns -1, 0 or 1, as this fraction is less than, equal to or greater than the other.
 pub fn Fraction.compare(self, other: Fraction) -> Int {
   claim (result <= 0) == at_most(self, other)

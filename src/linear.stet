@@ -1,8 +1,9 @@
 // Solves linear equations exactly, by Dixon's p-adic lifting.
 //
 // Plain elimination does its n^3 steps on numbers that grow as long as the answer. This does them
-// once on machine words, modulo a prime, and then finds the answer's digits in that base one at a
-// time. With enough digits, only one fraction of the right size matches them.
+// once on machine words, modulo the first number that works, which needn't be a prime. It then
+// finds the answer's digits in that base one at a time. With enough digits, only one fraction of
+// the right size matches them.
 import big { Integer }
 import parallel
 import ./modular { Factors, Matrix, dot }
@@ -10,10 +11,11 @@ import ./modular { Factors, Matrix, dot }
 // Each unknown is its numerator over the denominator, which isn't 0.
 pub data Solution { numerators: List<Integer>, denominator: Integer }
 
-const first_modulus = (1 << 50) - 27  // a prime
+const first_modulus = (1 << 50) - 27  // a prime, so it nearly always works
 
 // Each equation has a coefficient for each unknown, and then its right side. No leading principal
-// minor may be 0.
+// minor may be 0. Only tests pass `lowest_modulus`: small moduli often fail, so short numbers are
+// then enough to test the search for one.
 pub fn solve(equations: [List<Integer>], lowest_modulus: Int = first_modulus) -> Solution {
   // Any modulus will do if it has no factor in common with a minor, as nearly any large prime
   // hasn't. Long minors can spoil any given number of moduli, but they have only so many prime

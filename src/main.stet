@@ -87,6 +87,9 @@ fn main() -> u8 {
       and if result == 1 { read_plan failed _ or check_size failed _ }
   }
 
+  // The sizes in these claims are the owner's. They don't use the code's constants, so that a slip
+  // in a constant fails the proof.
+
   // Memory grows with the square of the capacity, so no work begins on one above 5,000.
   claim before ranking.rank_plan(plan) { plan.capacity <= 5000 }
 

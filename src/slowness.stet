@@ -13,7 +13,8 @@ import ./water { Units }
 
 pub const years_allowed = 30
 
-// Whether the chance of being at a settled level, once those years have passed, is below one half.
+// Whether the chance of being at a settled level after 30 years is below one half. This doesn't use
+// `years_allowed`, so that a slip in that constant fails the proof.
 pub spec fn is_slow(chain: Chain, settled_levels: [Int], start: Int) -> Bool {
   require 0 <= start <= chain.capacity
 
