@@ -13,16 +13,21 @@ pub fn right(heading: Str, take cells: List<Text>) -> Column {
 
 // A column has a cell for each row, or else it has none and is left out. Each line is indented.
 pub fn text(take columns: List<Column>) -> Text {
-  var rows = List<List<Text>>(), alignments = List<Align>()
-  for column in take columns {
-    if column.cells.is_empty() { continue }
-    alignments.push(column.alignment)
-    rows.grow_to(column.cells.size + 1, [])
-    rows[0].push(column.heading)
-    for index, cell in take column.cells { rows[index + 1].push(cell) }
+  require columns.any(column => not column.cells.is_empty())
+
+  columns.retain(column => not column.cells.is_empty())
+  var rows: List<List<Text>> = [columns.map(column => column.heading)]
+  for index in 0..columns[0].cells.size {
+    // The cells are moved and not copied, since an exact fraction can have thousands of digits.
+    rows.push(List.filled_by(columns.size, at => replace(edit columns[at].cells[index], "")))
   }
 
-  unicode.format_table(rows, alignments).lines().map(line => "  {line}\n").join("")
+  var indented = ""
+  for line in unicode.format_table(rows, columns.map(column => column.alignment)).lines() {
+    indented.add("  {line}\n")
+  }
+
+  indented
 }
 
 test "a column with no cells is left out, and a blank cell adds no spaces to the end of its line" {

@@ -19,14 +19,6 @@ fn Style.amount(self, value: Fraction) -> Text {
   if @is_exact { value.exact_text() } else { value.decimal_text() }
 }
 
-fn Style.chances(self, heading: Str, values: [Fraction]) -> Column {
-  grid.right(heading, values.map(value => @chance(value)))
-}
-
-fn Style.amounts(self, heading: Str, values: [Fraction]) -> Column {
-  grid.right(heading, values.map(value => @amount(value)))
-}
-
 // How the section on a table with several patterns has to begin.
 spec fn patterns_warning(name: Str) -> [u8] {
   "Table ".bytes + name.bytes + "\n  The long-run pattern depends on the starting level. ".bytes
@@ -186,14 +178,17 @@ fn levels_text(levels: [Int]) -> Text {
 fn season_grid(plan: Plan, seasons: [SeasonOdds], style: Style) -> Text {
   grid.text([
     grid.left("Season", plan.seasons.map(season => season.name)),
-    style.chances("Shortage", seasons.map(season => season.shortage)),
-    style.chances("Fields short", seasons.map(season => season.fields_short)),
-    style.chances("Village short", seasons.filter_map(season => season.village_short)),
-    style.chances("Empty", seasons.map(season => season.empty)),
-    style.chances("Spill", seasons.map(season => season.spill)),
-    style.amounts("Turbine", seasons.map(season => season.mean_turbine)),
-    style.amounts("Spilled", seasons.map(season => season.mean_spill)),
-    style.amounts("Income", seasons.filter_map(season => season.mean_income)),
+    grid.right("Shortage", seasons.map(season => style.chance(season.shortage))),
+    grid.right("Fields short", seasons.map(season => style.chance(season.fields_short))),
+    grid.right(
+      "Village short",
+      seasons.filter_map(season => style.chance(try season.village_short)),
+    ),
+    grid.right("Empty", seasons.map(season => style.chance(season.empty))),
+    grid.right("Spill", seasons.map(season => style.chance(season.spill))),
+    grid.right("Turbine", seasons.map(season => style.amount(season.mean_turbine))),
+    grid.right("Spilled", seasons.map(season => style.amount(season.mean_spill))),
+    grid.right("Income", seasons.filter_map(season => style.amount(try season.mean_income))),
     grid.left("", seasons.map(season => season_note(season, plan.shortage_limit))),
   ])
 }
@@ -220,13 +215,13 @@ fn level_grid(plan: Plan, by_season: [List<Fraction>], style: Style) -> Text {
 fn ranking_section(standings: [Standing], style: Style) -> Text {
   "Ranking\n" + grid.text([
     grid.right("#", List.filled_by(standings.size, index => "{index + 1}")),
-    grid.left("Table", standings.map(standing => standing.odds.name)),
-    style.chances("Worst shortage", standings.map(standing => standing.worst_shortage)),
-    style.amounts("Income a year", standings.filter_map(standing => standing.least_income)),
-    style.amounts("Turbine a year", standings.map(standing => standing.least_turbine)),
-    style.amounts("Spilled a year", standings.map(standing => standing.most_spill)),
-    grid.left("Limit", standings.map(standing => verdict(standing))),
-    grid.left("", standings.map(standing => ranking_note(standing.odds))),
+    grid.left("Table", standings.map(row => row.odds.name)),
+    grid.right("Worst shortage", standings.map(row => style.chance(row.worst_shortage))),
+    grid.right("Income a year", standings.filter_map(row => style.amount(try row.least_income))),
+    grid.right("Turbine a year", standings.map(row => style.amount(row.least_turbine))),
+    grid.right("Spilled a year", standings.map(row => style.amount(row.most_spill))),
+    grid.left("Limit", standings.map(row => verdict(row))),
+    grid.left("", standings.map(row => ranking_note(row.odds))),
   ])
 }
 
