@@ -224,9 +224,7 @@ fn check_names(names: [Located<Text>]) {
   claim if succeeds { can_be_told_apart(names.map(name => name.value)) }
 
   var seen = Set<Text>()
-  for index, name in names {
-    invariant every earlier in 0..index { seen.has(appearance(names[earlier].value)) }
-
+  for name in names {
     shown = appearance(name.value)
     if shown == "" { fail mistake(name.line, "the name is blank") }
     if not seen.add(shown) {
