@@ -20,10 +20,10 @@ None.
 9. A plan with a mistake in it is refused. Nothing is guessed, and no word outside a comment is
    dropped in silence.
 10. A capacity above 5,000 is refused before any work begins, whatever the seasons and tables.
-11. These can affect only their own parts of the report:
-    - Needs and prices move no water, so they change no level's chance, nor Fields short, Empty,
-      Spill, Turbine or Spilled.
-    - `in use` and `margin` add one line to the opening, and can change the last line.
+11. Needs, prices, the table in use and slow starts each change only these things:
+    - Of a season's figures, needs change Shortage, Village short and Income, and prices change
+      Income. They move no water, so they change no level's chance.
+    - `in use` and `margin` add one line to the report's opening, and can change its last line.
     - Slow starts add a line to their table's section, and a note to its row in the ranking.
 
 ## Other rules

@@ -22,6 +22,10 @@ example="$(dirname "$0")/../examples/village.plan"
 expect_exit 0 "$PROGRAM" "$example"
 expect_text out 'Recommended: Balanced'
 
+# README.md shows that whole report.
+readme="$(dirname "$0")/../README.md"
+sed -n '/^    Capacity: /,/^    Recommended: /{s/^    //;p;}' "$readme" | diff - out
+
 expect_exit 0 "$PROGRAM" "$(dirname "$0")/../examples/prices.plan"
 expect_text out 'Recommended: Cautious'
 
