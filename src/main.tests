@@ -1,5 +1,5 @@
-// Runs the real main on a simulated machine. This file tests the exit codes, and has the helpers
-// for the tests in command/, where each subject has a file.
+// Runs the real main on a simulated machine. This file tests a whole run and the exit codes, and
+// has the helpers for the tests in command/, where each subject has a file.
 import server/scenarios { CommandResult, run_command, start_command }
 import ./samples { with_line_ends }
 
@@ -71,6 +71,40 @@ pub fn report_on(plan: Str, options: Str = "") -> Text {
 // How the command ends if a plan has a mistake. It prints no report.
 pub fn refusal(message: Str) -> CommandResult {
   CommandResult { exit_code: 1, stderr: "release-odds: {message}\n" }
+}
+
+// Only this module's tests try the claims on `main`, so it needs a run that succeeds.
+test "a whole report" {
+  expected = """
+    Capacity: 2 units
+    Years of inflows: 3 in wet, 2 in dry
+    Shortage limit: 16.67% in each season
+
+    {legend}
+
+    Table steady
+      From any level, years come to start at levels 0-1.
+      Season  Shortage  Fields short   Empty   Spill  Turbine  Spilled
+      wet           0%            0%      0%  66.67%     0.33     0.67
+      dry       16.67%            0%  66.67%      0%     0.83     0.00
+
+    Table greedy
+      From any level, years come to start at level 0.
+      Season  Shortage  Fields short   Empty  Spill  Turbine  Spilled
+      wet       33.33%            0%  33.33%     0%     1.67     0.00  over the limit
+      dry         100%        16.67%    100%     0%     0.33     0.00  over the limit
+
+    Ranking
+      #  Table   Worst shortage  Turbine a year  Spilled a year  Limit
+      1  steady          16.67%            1.17            0.67  kept
+      2  greedy            100%            2.00            0.00  broken
+
+    Recommended: steady
+
+    """
+  with_tool(() => {
+    expect run_command("plan") == CommandResult { stdout: expected }
+  })
 }
 
 test "each failure has its message and exit code, and prints no report" {

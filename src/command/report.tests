@@ -1,41 +1,8 @@
 // The report's layout, its options, and how its figures are rounded.
-import server/scenarios { CommandResult, run_command }
+import server/scenarios
 import ../main { legend, needs_legend, prices_legend, report_on, two_seasons, with_tool }
 
 with scenarios
-
-test "a whole report" {
-  expected = """
-    Capacity: 2 units
-    Years of inflows: 3 in wet, 2 in dry
-    Shortage limit: 16.67% in each season
-
-    {legend}
-
-    Table steady
-      From any level, years come to start at levels 0-1.
-      Season  Shortage  Fields short   Empty   Spill  Turbine  Spilled
-      wet           0%            0%      0%  66.67%     0.33     0.67
-      dry       16.67%            0%  66.67%      0%     0.83     0.00
-
-    Table greedy
-      From any level, years come to start at level 0.
-      Season  Shortage  Fields short   Empty  Spill  Turbine  Spilled
-      wet       33.33%            0%  33.33%     0%     1.67     0.00  over the limit
-      dry         100%        16.67%    100%     0%     0.33     0.00  over the limit
-
-    Ranking
-      #  Table   Worst shortage  Turbine a year  Spilled a year  Limit
-      1  steady          16.67%            1.17            0.67  kept
-      2  greedy            100%            2.00            0.00  broken
-
-    Recommended: steady
-
-    """
-  with_tool(() => {
-    expect run_command("plan") == CommandResult { stdout: expected }
-  })
-}
 
 test "--exact prints fractions, and --levels prints the settled pattern" {
   tables = """
